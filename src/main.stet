@@ -1,0 +1,49 @@
+// gallery FOLDER
+//
+// Shows the bulletin board screens in FOLDER until the visitor quits.
+import cli
+import io
+import screen_io { ScreenIo }
+import terminal
+import extra/term_ui as ui
+import ./folder
+import ./view
+
+// Browses the bulletin board screens in FOLDER and the folders below it.
+data Options { folder: cli.File }
+
+Options is cli.Cli { folder as "FOLDER" }
+
+// How long the program has to finish after a signal such as SIGTERM.
+const time_to_stop = 5s
+
+// Takes over the terminal, runs the view until it ends, and then puts the terminal back.
+fn run_on_screen(names: [Text]) -> ui.Ending {
+  var selected: Size = 0
+  (ending, received) = terminal.full_screen(time_to_stop, screen => with ScreenIo = screen.io() {
+    ui.run(edit selected, (edit draft, edit provider) => with ui.View = edit provider {
+      view.show(names, edit draft)
+    })
+  })
+
+  // If a signal stopped the program, it exits by that signal once main has returned.
+  if received is some(signal) { Signals.exit_with_signal(signal) }
+  ending
+}
+
+fn main() -> u8 {
+  options = cli.read<Options>("gallery") catch e { return cli.report(e) }
+  contents = folder.load(options.folder.path()) catch e { return io.report(1, "gallery: {e}") }
+
+  // These stay on the shell's screen, to be read after the gallery closes.
+  for problem in contents.problems { io.print_error("gallery: left out {problem}") }
+
+  ending = run_on_screen(contents.names) catch e {
+    return io.report(1, "gallery: can't use the terminal: {e}")
+  }
+
+  match ending {
+    :quit => 0
+    :interrupted => 130  // as a shell reports Ctrl-C
+  }
+}
