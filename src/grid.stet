@@ -1,0 +1,81 @@
+// A finished picture. It keeps only what can be seen, so `==` doesn't depend on how it was drawn.
+import ./cp437
+
+// The PC's colors, in the order of their escape codes. From 8 on they're the bright ones.
+pub type Color = u8 where it < 16
+
+pub const black: Color = 0
+pub const gray: Color = 7
+
+// One character of code page 437, and its colors.
+pub type Cell { pub readonly code: u8, pub readonly color: Color, pub readonly background: Color }
+
+pub const blank = Cell { code: cp437.space, color: black, background: black }
+
+// Drops what can't be seen: a space's own color, the background behind a full block, and a
+// character that has its background's color.
+pub fn Cell.new(code: u8, color: Color, background: Color) -> Cell {
+  // Hidden writing is gone, so no search can find it.
+  claim if color == background { result.code is cp437.space | cp437.full_block }
+
+  // Whatever can be seen is kept.
+  claim if color != background and not cp437.is_blank(code) and code != cp437.full_block {
+    result.code == code and result.color == color and result.background == background
+  }
+
+  if code == cp437.full_block {
+    if color == black { blank } else { Cell { code, color, background: color } }
+  } else if cp437.is_blank(code) or color == background {
+    Cell { code: cp437.space, color: background, background }
+  } else {
+    Cell { code, color, background }
+  }
+}
+
+pub fn Cell.glyph(self) -> Char {
+  claim not result.is_unsafe_to_print()
+
+  cp437.glyph(@code)
+}
+
+pub type Row = Int where 0 <= it < 1 << 31
+
+// A row's cells, from its first column.
+pub data Line { row: Row, cells: List<Cell> }
+
+pub fn Line.text(self) -> Text {
+  var text = ""
+  for cell in @cells { text.push_char(cell.glyph()) }
+  text
+}
+
+// Blank rows aren't stored, since a few bytes can move the cursor down by thousands of them.
+pub type Grid { pub readonly lines: List<Line> }
+  where every at in 1..lines.size { lines[at - 1].row < lines[at].row }
+  claim every line in @lines { line.cells.last() is some(cell) and cell != blank }
+
+// The lines have to be in order, from the top.
+pub fn Grid.new(take drawn: List<Line>) -> Grid {
+  var lines = List<Line>()
+  for line in take drawn {
+    last = line.cells.find_last_where(cell => cell != blank) else continue
+    lines.push(Line { row: line.row, cells: copy line.cells[..last + 1] })
+  }
+
+  Grid { lines }
+}
+
+pub fn Grid.width(self) -> Size { @lines.map(line => line.cells.size).max() else 0 }
+
+pub fn Grid.height(self) -> Size {
+  if @lines.last() is some(line) { line.row + 1 } else { 0 }
+}
+
+// Returns a row's cells, up to the last one that isn't blank.
+pub fn Grid.cells(self, row: Int) -> [Cell] {
+  at = @lines.partition_point(line => line.row < row)
+  if @lines.get(at) is some(line) and line.row == row { line.cells } else { [] }
+}
+
+// Returns the characters of the rows that aren't blank, with a line for each.
+pub fn Grid.text(self) -> Text { @lines.map(line => line.text()).join("\n") }
