@@ -1,0 +1,69 @@
+// The colors that escape codes have chosen for what's drawn next.
+import ./cp437
+import ./escapes { Number }
+import ./grid { Cell, Color }
+
+const bright: Color = 8
+
+pub type Pen {
+  color: Color = grid.gray,
+  background: Color = grid.black,
+  is_bold: Bool = false,
+  is_blinking: Bool = false,
+  is_reversed: Bool = false,
+  is_concealed: Bool = false,
+
+  // A video card could give up blinking, and show a bright background in its place.
+  pub has_bright_backgrounds: Bool = false,
+}
+
+pub fn Pen.new() -> Pen { Pen {} }
+
+pub fn Pen.set_attributes(edit self, numbers: [Number]) {
+  var at = 0
+  while at < numbers.size {
+    decreases numbers.size - at
+
+    @set_attribute(numbers[at])
+    at += attribute_size(numbers[at], numbers.get(at + 1))
+  }
+}
+
+// Later terminals' colors take several numbers, which mustn't be read as attributes of their own.
+table attribute_size(number: Number, next: Number?) -> Size {
+  38 or 48 or 58 | some(5) => 3
+  38 or 48 or 58 | some(2) => 5
+  _              | _       => 1
+}
+
+fn Pen.set_attribute(edit self, number: Number) {
+  match number {
+    0 => self = Pen { has_bright_backgrounds: @has_bright_backgrounds }
+    1 | 22 => @is_bold = number == 1
+    5 | 25 => @is_blinking = number == 5
+    7 | 27 => @is_reversed = number == 7
+    8 | 28 => @is_concealed = number == 8
+    30..=37 => @color = u8(number - 30)
+    39 => @color = grid.gray
+    40..=47 => @background = u8(number - 40)
+    49 => @background = grid.black
+    90..=97 => @color = u8(number - 90) + bright
+    100..=107 => @background = u8(number - 100) + bright
+    else => {}
+  }
+}
+
+fn brightened(color: Color, is_bright: Bool) -> Color {
+  if is_bright { color | bright } else { color }
+}
+
+pub fn Pen.cell(self, code: u8) -> Cell {
+  claim if @is_concealed { result.code == cp437.space }
+
+  (front, back) = if @is_reversed { (@background, @color) } else { (@color, @background) }
+  Cell.new(
+    if @is_concealed { cp437.space } else { code },
+    brightened(front, @is_bold),
+    brightened(back, @is_blinking and @has_bright_backgrounds),
+  )
+}
