@@ -1,4 +1,5 @@
 // A finished picture. It keeps only what can be seen, so `==` doesn't depend on how it was drawn.
+import sorted { SortedMap }
 import ./cp437
 
 // The PC's colors, in the order of their escape codes. From 8 on they're the bright ones.
@@ -38,7 +39,8 @@ pub fn Cell.glyph(self) -> Char {
   cp437.glyph(@code)
 }
 
-pub type Row = Int where 0 <= it < 1 << 31
+pub const max_row = (1 << 31) - 1
+pub type Row = Int where 0 <= it <= max_row
 
 // A row's cells, from its first column.
 pub data Line { row: Row, cells: List<Cell> }
@@ -49,17 +51,16 @@ pub fn Line.text(self) -> Text {
   text
 }
 
-// Blank rows aren't stored, since a few bytes can move the cursor down by thousands of them.
+// The lines are in order, from the top. Blank rows aren't stored, since a few bytes can move the
+// cursor down by thousands of them.
 pub type Grid { pub readonly lines: List<Line> }
-  where every at in 1..lines.size { lines[at - 1].row < lines[at].row }
   claim every line in @lines { line.cells.last() is some(cell) and cell != blank }
 
-// The lines have to be in order, from the top.
-pub fn Grid.new(take drawn: List<Line>) -> Grid {
+pub fn Grid.new(rows: SortedMap<Row, List<Cell>>) -> Grid {
   var lines = List<Line>()
-  for line in take drawn {
-    last = line.cells.find_last_where(cell => cell != blank) else continue
-    lines.push(Line { row: line.row, cells: copy line.cells[..last + 1] })
+  for (row, cells) in rows.pairs() {
+    last = cells.find_last_where(cell => cell != blank) else continue
+    lines.push(Line { row, cells: copy cells[..last + 1] })
   }
 
   Grid { lines }

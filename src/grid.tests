@@ -1,8 +1,13 @@
 const red: Color = 1
 const blue: Color = 4
 
-fn line_of(row: Row, text: Str) -> Line {
-  Line { row, cells: text.bytes.map(code => Cell.new(code, gray, black)) }
+fn grid_of(lines: [(Row, Str)]) -> Grid {
+  var rows = SortedMap.new<Row, List<Cell>>()
+  for (row, text) in lines {
+    _ = rows.put(row, text.bytes.map(code => Cell.new(code, gray, black)))
+  }
+
+  Grid.new(rows)
 }
 
 test "a color that can't be seen makes no difference" {
@@ -19,18 +24,18 @@ test "a color that can be seen does" {
 }
 
 test "blank rows and trailing blanks make no difference" {
-  padded = Grid.new([line_of(0, "  "), line_of(1, " hi  "), line_of(2, "")])
-  expect padded == Grid.new([line_of(1, " hi")])
-  expect padded != Grid.new([line_of(0, " hi")])
+  padded = grid_of([(0, "  "), (1, " hi  "), (2, "")])
+  expect padded == grid_of([(1, " hi")])
+  expect padded != grid_of([(0, " hi")])
 }
 
 test "rows are found by their numbers" {
-  grid = Grid.new([line_of(2, "one"), line_of(900, "three")])
+  grid = grid_of([(2, "one"), (900, "three")])
   expect grid.width() == 5 and grid.height() == 901 and grid.text() == "one\nthree"
   expect [-1, 0, 2, 3, 900, 901].map(row => grid.cells(row).size) == [0, 0, 3, 0, 5, 0]
 }
 
 test "an empty grid has no size" {
-  grid = Grid.new([])
+  grid = grid_of([])
   expect grid.width() == 0 and grid.height() == 0 and grid.text() == ""
 }

@@ -1,0 +1,114 @@
+// Plays a screen's commands onto a grid, as DOS's ANSI.SYS would, but on a page that never scrolls.
+must only panic explicitly
+
+import sorted { SortedMap }
+import ./cp437
+import ./escapes { Command, Extent }
+import ./grid { Cell, Grid, Row }
+import ./pen { Pen }
+
+// The PC's text modes kept their width in one byte.
+pub type Columns = Int where 1 <= it <= 255
+type Column = Int where 0 <= it < 255
+
+// The kind of screen that a file was made for.
+pub data Mode { columns: Columns = 80, has_bright_backgrounds: Bool = false }
+
+const screen_rows = 25
+const tab_width = 8
+
+data Cursor { column: Column = 0, row: Row = 0 }
+
+type Canvas {
+  columns: Columns,
+  pen: Pen,
+  rows: SortedMap<Row, List<Cell>>,
+  cursor: Cursor = Cursor {},
+  saved_cursor: Cursor = Cursor {},
+  is_wrapping: Bool = true,
+}
+
+pub fn draw(bytes: [u8], mode: Mode = Mode {}) -> Grid {
+  claim terminates
+
+  var canvas = Canvas { columns: mode.columns, pen: Pen.new(), rows: SortedMap.new() }, at = 0
+  canvas.pen.has_bright_backgrounds = mode.has_bright_backgrounds
+  while at < bytes.size {
+    token = escapes.token_at(bytes, at)
+    canvas.apply(token.command)
+    at = token.end
+  }
+
+  Grid.new(canvas.rows)
+}
+
+fn Canvas.apply(edit self, command: Command) {
+  Cursor { column, row } = @cursor
+  match command {
+    :put(code) => @put(code)
+    :carriage_return => @move_to(0, row)
+    :new_line => @move_to(0, row + 1)
+    :tab => @move_to((column / tab_width + 1) * tab_width, row)
+    :move_by(across, down) => @move_to(column + across, row + down)
+    :move_to(new_column, new_row) => @move_to(new_column, new_row)
+    :move_to_column(new_column) => @move_to(new_column, row)
+    :save_cursor => @saved_cursor = @cursor
+    :restore_cursor => @cursor = @saved_cursor
+    :erase_line(extent) => @erase_line(extent)
+    :erase_screen(extent) => @erase_screen(extent)
+    :set_attributes(numbers) => @pen.set_attributes(numbers)
+    :set_wrapping(is_on) => @is_wrapping = is_on
+    :set_bright_backgrounds(is_on) => @pen.has_bright_backgrounds = is_on
+    :skip => {}
+  }
+}
+
+// The cursor stops at the edges.
+fn Canvas.move_to(edit self, column: Int, row: Int) {
+  @cursor = Cursor { column: column.clamp(0, @columns - 1), row: row.clamp(0, grid.max_row) }
+}
+
+// Unlike later terminals, ANSI.SYS wraps as soon as the last column is filled.
+fn Canvas.put(edit self, code: u8) {
+  Cursor { column, row } = @cursor
+  @fill(row, column, column + 1, @pen.cell(code))
+  if @is_wrapping and column + 1 == @columns {
+    @move_to(0, row + 1)
+  } else {
+    @move_to(column + 1, row)
+  }
+}
+
+fn Canvas.fill(edit self, row: Row, start: Size, end: Size, cell: Cell) {
+  edit cells = @rows.get_or_insert(row, [])
+  cells.grow_to(end, grid.blank)
+  for column in start..end { cells[column] = cell }
+}
+
+// Erasing leaves the pen's background.
+fn Canvas.erase_line(edit self, extent: Extent) {
+  start = if extent is :from_cursor { @cursor.column } else { 0 }
+  end = if extent is :to_cursor { @cursor.column + 1 } else { @columns }
+  @fill(@cursor.row, start, end, @pen.cell(cp437.space))
+}
+
+fn Canvas.erase_screen(edit self, extent: Extent) {
+  if extent is :whole { @move_to(0, 0) }
+  row = @cursor.row
+  if extent is :to_cursor {
+    @rows.remove_range(0, row)
+    @paint_rows(0, row)
+  } else {
+    if row < grid.max_row { _ = @rows.split_off(row + 1) }
+    @paint_rows(row + 1, screen_rows)
+  }
+
+  @erase_line(extent)
+}
+
+// The page has no bottom, so only its first screenful takes the pen's background.
+fn Canvas.paint_rows(edit self, start: Size, end: Size) {
+  erased = @pen.cell(cp437.space)
+  if erased == grid.blank { return }
+  for row in start..min(end, screen_rows) { @fill(row, 0, @columns, erased) }
+}
