@@ -1,0 +1,54 @@
+// Finds the picture in a file. Art editors add a SAUCE record at the end, which has the credits and
+// says what kind of screen the picture was made for.
+must only panic explicitly
+
+import ./drawing { Columns, Mode }
+import ./grid { Grid }
+
+// DOS stopped showing a file at Ctrl-Z.
+const end_of_text = 0x1a
+
+const sauce_size = 128
+const comment_line_size = 64
+const comments_mark = "COMNT"
+
+// Where a SAUCE record keeps its fields.
+const data_type_at = 94
+const file_type_at = 95
+const columns_at = 96
+const comment_lines_at = 104
+const flags_at = 105
+
+pub fn draw(file: [u8]) -> Grid {
+  claim terminates
+
+  (body, mode) = without_sauce(file)
+  drawing.draw(body[..body.find_or_end(end_of_text)], mode)
+}
+
+fn without_sauce(file: [u8]) -> ([u8], Mode) {
+  if file.size < sauce_size { return (file, Mode {}) }
+  body = file[..file.size - sauce_size]
+  sauce = file[body.size..]
+  if not sauce.starts_with("SAUCE00") { return (file, Mode {}) }
+  (without_comments(body, sauce[comment_lines_at]), mode_from(sauce))
+}
+
+fn without_comments(body: [u8], line_count: u8) -> [u8] {
+  start = body.size - comments_mark.size - Int(line_count) * comment_line_size
+  has_comments = line_count > 0 and start >= 0 and body[start..].starts_with(comments_mark)
+  if has_comments { body[..start] } else { body }
+}
+
+fn mode_from(sauce: [u8]) -> Mode {
+  require sauce.size == sauce_size
+
+  // The fields mean other things unless the file is plain text, ANSI or an ANSI animation.
+  if sauce[data_type_at] != 1 or sauce[file_type_at] > 2 { return Mode {} }
+  var mode = Mode { has_bright_backgrounds: (sauce[flags_at] & 1) == 1 }
+  if sauce.le16(columns_at) is some(width) and Columns.of(width) is some(columns) {
+    mode.columns = columns
+  }
+
+  mode
+}

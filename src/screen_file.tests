@@ -1,0 +1,38 @@
+fn sauce(columns: u16, flags: u8 = 0, comment_lines: u8 = 0, data_type: u8 = 1) -> List<u8> {
+  var record = copy "SAUCE00{"Night Owl".pad_end(35)}{"Ann".pad_end(40)}19940317".bytes
+  record.put_le32(0)
+  record.extend([data_type, 1])
+  record.put_le16(columns)
+  record.grow_by(6, 0)
+  record.extend([comment_lines, flags])
+  record.grow_by(22, 0)
+  record
+}
+
+test "nothing after Ctrl-Z is drawn" { expect draw("seen\x1aunseen").text() == "seen" }
+
+test "the credits aren't drawn, even if the Ctrl-Z before them is missing" {
+  picture = "art{each("\x1a", "")}"
+  comments = "COMNT{"Greetings to all".pad_end(128)}"
+  expect draw(concat([picture, sauce(80)])) == draw("art")
+  expect draw(concat([picture, comments, sauce(80, comment_lines: 2)])) == draw("art")
+}
+
+test "a wrong count of comments takes nothing from the picture" {
+  picture = "x".repeat(75)
+  expect draw(concat([picture, sauce(80, comment_lines: each(1, 255))])).text() == picture
+}
+
+test "the record sets the width and bright backgrounds" {
+  expect draw(concat(["x".repeat(200), sauce(160)])).width() == 160
+  expect draw(concat(["\x1b[5;44mx", sauce(80, flags: 1)])) == draw("\x1b[104mx")
+}
+
+test "a width that makes no sense is ignored" {
+  record = each(sauce(0), sauce(256), sauce(65_535), sauce(40, data_type: 2))
+  expect draw(concat(["x".repeat(300), record])).width() == 80
+}
+
+test "any record can be read" (body: List<u8>, fields: [u8; 121]) {
+  expect draw(concat([body, "SAUCE00", fields])).width() <= 255
+}
