@@ -1,8 +1,13 @@
-// Finds the screens in a folder, which anyone may have filled.
+// Reads and draws the screens in a folder, which anyone may have filled.
+import cores
 import io
+import ./groups { DrawnFile }
+import ./screen_file
 
 // `problems` has a message for each file or subfolder that had to be left out.
-pub data Contents { names: List<Text>, problems: List<Text> }
+pub data Contents { files: List<DrawnFile>, problems: List<Text> }
+
+type Outcome = drawn(DrawnFile) | unreadable(Text)
 
 fn visible_names(top: io.Folder, subfolder: Str) -> List<Text> {
   prefix = if subfolder.is_empty() { "" } else { "{subfolder}/" }
@@ -10,8 +15,8 @@ fn visible_names(top: io.Folder, subfolder: Str) -> List<Text> {
 }
 
 // This doesn't use `walk`, which gives up on a whole folder if one entry can't be looked up.
-fn find_files(top: io.Folder) -> Contents {
-  var names = List<Text>(), problems = List<Text>(), waiting = visible_names(top, "")
+fn find_files(top: io.Folder, edit problems: List<Text>) -> List<Text> {
+  var names = List<Text>(), waiting = visible_names(top, "")
   while waiting.pop() is some(name) {
     {
       stat = top.stat(name) else fail top.error(name, :missing)
@@ -27,8 +32,25 @@ fn find_files(top: io.Folder) -> Contents {
   }
 
   names.sort_by(name => (name.lower_ascii(), copy name))
-  Contents { names, problems }
+  names
 }
 
-// Lists the files in the folder and below it. It fails only if the folder itself can't be read.
-pub fn load(path: Path) -> Contents { find_files(io.Folder.open_to_read(path)) }
+fn draw_file(top: io.Folder, name: Str) -> Outcome {
+  bytes = top.read(name) catch e { return :unreadable("{e}") }
+  :drawn(DrawnFile { name, grid: screen_file.draw(bytes) })
+}
+
+// Draws the files in the folder and below it. It fails only if the folder itself can't be read.
+pub fn load(path: Path) -> Contents {
+  top = io.Folder.open_to_read(path)
+  var files = List<DrawnFile>(), problems = List<Text>()
+  names = find_files(top, edit problems)
+  for outcome in take cores.map(names, name => draw_file(top, name)) {
+    match take outcome {
+      :drawn(file) => files.push(file)
+      :unreadable(problem) => problems.push(problem)
+    }
+  }
+
+  Contents { files, problems }
+}

@@ -7,6 +7,7 @@ import screen_io { ScreenIo }
 import terminal
 import extra/term_ui as ui
 import ./folder
+import ./gallery { Gallery }
 import ./view
 
 // Browses the bulletin board screens in FOLDER and the folders below it.
@@ -18,11 +19,11 @@ Options is cli.Cli { folder as "FOLDER" }
 const time_to_stop = 5s
 
 // Takes over the terminal, runs the view until it ends, and then puts the terminal back.
-fn run_on_screen(names: [Text]) -> ui.Ending {
+fn run_on_screen(shown: Gallery) -> ui.Ending {
   var selected: Size = 0
   (ending, received) = terminal.full_screen(time_to_stop, screen => with ScreenIo = screen.io() {
     ui.run(edit selected, (edit draft, edit provider) => with ui.View = edit provider {
-      view.show(names, edit draft)
+      view.show(shown, edit draft)
     })
   })
 
@@ -31,14 +32,18 @@ fn run_on_screen(names: [Text]) -> ui.Ending {
   ending
 }
 
-fn main() -> u8 {
-  options = cli.read<Options>("gallery") catch e { return cli.report(e) }
-  contents = folder.load(options.folder.path()) catch e { return io.report(1, "gallery: {e}") }
+fn open_gallery(path: Path) -> Gallery {
+  contents = folder.load(path)
 
   // These stay on the shell's screen, to be read after the gallery closes.
   for problem in contents.problems { io.print_error("gallery: left out {problem}") }
+  Gallery.new(contents.files, left_out: contents.problems.size)
+}
 
-  ending = run_on_screen(contents.names) catch e {
+fn main() -> u8 {
+  options = cli.read<Options>("gallery") catch e { return cli.report(e) }
+  shown = open_gallery(options.folder.path()) catch e { return io.report(1, "gallery: {e}") }
+  ending = run_on_screen(shown) catch e {
     return io.report(1, "gallery: can't use the terminal: {e}")
   }
 

@@ -1,7 +1,9 @@
 // These tests run the real main on a fake terminal. Time is simulated, so waiting takes no time.
+import file_details
 import sockets { FakeSignals }
 import system { FakeDisk, FakeEnv, FakeLog, FakeStdin, FakeStdout }
 import unix { FakeStderr, FakeTerminal }
+import extra/tui
 
 fn disk_with_a_screen() -> FakeDisk {
   var disk = FakeDisk.new()
@@ -18,11 +20,18 @@ with Env = FakeEnv { vars: Map(), arguments: ["art"] },
   Stdout, Console = FakeStdout.new(),
   Terminal = FakeTerminal.new()
 
+// Returns what the terminal showed just before the gallery closed.
+fn last_screen() -> Text {
+  var pane = tui.Pane.new(80, 24, 0)
+  _ = pane.push(Stdout.out.cut_bytes("\x1b[?1049l").0)
+  pane.frame(0).text()
+}
+
 test "q quits, and the terminal is put back" {
   run_as_written()  // If the q were lost, the program would rightly keep running.
   Stdin.after(1s, "q")
   expect main() == 0 and Terminal.mode is :normal
-  expect Stdout.out.contains("welcome.ans")
+  expect last_screen().contains("welcome.ans")
 }
 
 test "Ctrl-C isn't a success" {
@@ -54,8 +63,9 @@ test "subfolders are searched, and hidden files aren't" {
     Fs.write_file("art/{name}", name)
   }
 
-  expect folder.load("art")
-    == folder.Contents { names: ["1994/logon", "welcome.ans"], problems: [] }
+  contents = folder.load("art")
+  expect contents.files.map(file => file.name) == ["1994/logon", "welcome.ans"]
+  expect contents.problems.is_empty()
 }
 
 test "a subfolder that can't be read is reported, and the rest is shown" {
@@ -63,6 +73,25 @@ test "a subfolder that can't be read is reported, and the rest is shown" {
   Fs.write_file("art/sysop/secret.ans", "secret")
   Fs.denied.push("art/sysop")
   Stdin.after(1s, "q")
-  expect main() == 0 and Stdout.out.contains("welcome.ans")
+  expect main() == 0 and last_screen().contains("welcome.ans")
+  expect last_screen().contains("1 left out")
   expect Stderr.bytes == "gallery: left out \"art/sysop\": access is denied\n"
+}
+
+test "a link isn't followed" {
+  run_as_written()
+  Fs.write_file("private.txt", "secret")
+  file_details.make_symlink("../private.txt", "art/link.ans")
+  contents = folder.load("art")
+  expect contents.files.size == 1 and contents.problems.size == 1
+  expect contents.problems[0].contains("link.ans")
+}
+
+test "whatever the disk does, each file is either drawn or reported" {
+  Fs.write_file("art/goodbye.ans", "So long")
+  contents = simulate(() => folder.load("art") catch _ { none }) else return
+  for (name, text) in [("welcome.ans", "Welcome aboard"), ("goodbye.ans", "So long")] {
+    is_drawn = contents.files.any(file => file.name == name and file.grid.text() == text)
+    expect is_drawn != contents.problems.any(problem => problem.contains(name))
+  }
 }

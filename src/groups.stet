@@ -1,0 +1,31 @@
+// Groups the files that draw the same picture.
+import ./grid { Grid }
+
+pub data DrawnFile { name: Text, grid: Grid }
+
+// A grid, and the names of all the files that draw it.
+pub data Group { grid: Grid, names: List<Text> }
+
+pub fn group(files: [DrawnFile]) -> List<Group> {
+  // No file goes missing, and none is listed under a picture that it doesn't draw.
+  claim every file in files {
+    any found in result { found.grid == file.grid and found.names.has(file.name) }
+  }
+
+  claim every found in result {
+    every name in found.names {
+      any file in files { file.name == name and file.grid == found.grid }
+    }
+  }
+
+  // No picture is shown twice, or without a file.
+  claim every i in 0..result.size {
+    every j in 0..i { result[i].grid != result[j].grid }
+  }
+
+  claim every found in result { found.names.size > 0 }
+
+  files
+    .group_by(file => file.grid)
+    .map((grid, same) => Group { grid, names: same.map(file => file.name) })
+}

@@ -1,0 +1,29 @@
+import ./screen_file
+
+// Returns the names in each group, for files that are named by their positions.
+fn grouped(sources: [Str]) -> List<Text> {
+  files = List.filled_by(sources.size, at => DrawnFile {
+    name: "{at}",
+    grid: screen_file.draw(sources[at]),
+  })
+
+  group(files).map(found => found.names.join(" "))
+}
+
+test "files are one picture however they drew it" {
+  expect grouped([
+    "hi you",
+    "\x1b[4Cou\x1b[3Dy\x1b[Hhi",
+    "wrong\x1b[2J\x1b[0;37;40mhi you   \r\n\r\n",
+    "hi\x1b[31m \x1b[m\x1b[6nyou\x1b[30m hidden\x1aand more",
+  ]) == ["0 1 2 3"]
+}
+
+test "one character, color or position makes another picture" {
+  sources = ["hi", "ho", "h\x1b[1mi", "\x1b[44mhi", " hi", "\nhi", "hi\x1b[41m ", "hi"]
+  expect grouped(sources) == ["0 7", "1", "2", "3", "4", "5", "6"]
+}
+
+test "files that draw nothing are one blank picture" {
+  expect grouped(["", "\x1b[2J", "gone\x1b[2K"]) == ["0 1 2"]
+}
