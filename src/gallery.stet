@@ -17,3 +17,7 @@ pub type Gallery { pub readonly pictures: List<Picture>, pub readonly left_out: 
 pub fn Gallery.new(files: [DrawnFile], left_out: Size = 0) -> Gallery {
   Gallery { pictures: groups.group(files).map(group => Picture.new(group)), left_out }
 }
+
+pub fn Gallery.ids(self) -> List<PictureId> {
+  List.filled_by(@pictures.size, at => PictureId.at(@pictures, at))
+}

@@ -95,3 +95,23 @@ test "whatever the disk does, each file is either drawn or reported" {
     expect is_drawn != contents.problems.any(problem => problem.contains(name))
   }
 }
+
+test "nothing in a file or its name gives orders to the terminal" {
+  run_as_written()
+  attack =
+    "\x1b]52;c;QQ==\x07\x1b]0;title\x1b\\\x1b[6n\x1b[0;59;\"del\";13p\x1bP$q\x1b\\\x1bc\x05\u{9b}6n"
+  every_byte = List.filled_by(256, code => u8(code)).filter(code => code != 0x1a)
+  Fs.write_file("art/{attack}", concat([every_byte, attack, "\nThe end"]))
+  file_details.make_symlink("nowhere", "art/{attack}.link")
+  Stdin.after(1s, "f")
+  Stdin.after(2s, "f\r")
+  Stdin.after(3s, "q")
+  expect main() == 0 and last_screen().contains("The end")
+
+  // The terminal library resets the keyboard as it closes, and all the rest has to be drawing.
+  output = Stdout.out.utf8() else panic("the output isn't UTF-8")
+  (before, after) = output.cut_text("\x1b[>4m")
+  expect tui.is_drawing_only(before) and tui.is_drawing_only(after else "")
+  expect Stderr.bytes.utf8() is some(report) and report.contains(".link")
+  expect Stderr.bytes.utf8_lossy().trim().chars.all(char => not char.is_unsafe_to_print())
+}

@@ -1,0 +1,26 @@
+// The colors that a VGA card showed. The art was made for these, and not for a terminal's theme.
+import extra/tui
+import ./grid { Color }
+
+pub data Rgb { red: u8, green: u8, blue: u8 }
+
+pub fn rgb(color: Color) -> Rgb {
+  if color == 3 { return Rgb { red: 0xaa, green: 0x55, blue: 0 } }  // brown, and not dark yellow
+  Rgb { red: level(color, 1), green: level(color, 2), blue: level(color, 4) }
+}
+
+fn level(color: Color, bit: u8) -> u8 {
+  base: u8 = if (color & bit) != 0 { 0xaa } else { 0 }
+  if color >= 8 { base + 0x55 } else { base }
+}
+
+pub fn style(color: Rgb, background: Rgb) -> tui.Style {
+  tui.Style {
+    color: :rgb(color.red, color.green, color.blue),
+    background: :rgb(background.red, background.green, background.blue),
+  }
+}
+
+expect rgb(1) == Rgb { red: 0xaa, green: 0, blue: 0 }
+expect rgb(8) == Rgb { red: 0x55, green: 0x55, blue: 0x55 }
+expect rgb(11) == Rgb { red: 0xff, green: 0xff, blue: 0x55 }

@@ -1,0 +1,88 @@
+// A Session runs the view with no terminal.
+import ./groups { DrawnFile }
+import ./screen_file
+
+const up = "\x1b[A"
+const down = "\x1b[B"
+const right = "\x1b[C"
+const page_down = "\x1b[6~"
+const home = "\x1b[H"
+const end = "\x1b[F"
+const escape = "\x1b"
+
+type Visit { shown: Gallery, state: App, session: ui.Session }
+
+fn Visit.new(files: [(Str, Str)], size: (Int, Int) = (80, 24)) -> Visit {
+  shown =
+    Gallery.new(files.map(((name, source)) => DrawnFile { name, grid: screen_file.draw(source) }))
+  Visit { state: App.new(shown), shown, session: ui.Session.new(size) }
+}
+
+fn Visit.frame(edit self) -> tui.Frame {
+  @session.render((edit provider) => with ui.View = edit provider { show(@shown, edit @state) })
+}
+
+// Returns the text on the screen after these keys are typed.
+fn Visit.press(edit self, keys: Str) -> Text {
+  @session.send_keys(keys)
+  @frame().text()
+}
+
+// Returns the first and last rows of the open picture that are in view after these keys.
+fn Visit.rows_after(edit self, keys: Str) -> (Text, Text) {
+  screen = @press(keys)
+  lines = screen.lines()
+  (copy lines[1], copy lines[lines.size - 2])
+}
+
+fn numbered_lines(count: Size) -> Text { List.filled_by(count, at => "line {at + 1}").join("\n") }
+
+test "a picture that several files draw is shown once, and f lists them" {
+  var visit = Visit([("a.ans", "same"), ("b.ans", "other"), ("c.ans", "\x1b[0msame")])
+  screen = visit.press("")
+  expect screen.contains("2 pictures in 3 files") and screen.contains("a.ans +1")
+  expect not screen.contains("c.ans") and visit.press("f").contains("c.ans")
+  expect not visit.press(escape).contains("c.ans")
+}
+
+test "Enter opens the selected picture, and Esc goes back to it" {
+  var visit = Visit([("a.ans", "first"), ("b.ans", "second")])
+  expect visit.press("{end}\r").lines()[1] == "second"
+  expect visit.press(escape).contains("2 pictures")
+  expect visit.press("\r").lines()[1] == "second"
+}
+
+test "a tall picture scrolls, and stops at its ends" {
+  var visit = Visit([("tall.ans", numbered_lines(60))])
+  expect visit.rows_after("\r{up}") == ("line 1", "line 22")
+  expect visit.rows_after(down) == ("line 2", "line 23")
+  expect visit.rows_after(page_down) == ("line 24", "line 45")
+  expect visit.rows_after("{end}{down}{down}") == ("line 39", "line 60")
+  expect visit.rows_after(up) == ("line 38", "line 59")
+  expect visit.press("").contains("row 38 of 60")
+  expect visit.rows_after("{home}\x1b[<65;5;5M") == ("line 4", "line 25")  // the wheel
+}
+
+test "a terminal that grows shows more of the picture" {
+  var visit = Visit([("tall.ans", numbered_lines(60))])
+  _ = visit.press("\r{end}")
+  visit.session.resize((80, 42))
+  expect visit.rows_after("") == ("line 21", "line 60")
+}
+
+test "all 80 columns fit an ordinary terminal, and a narrow one scrolls sideways" {
+  row = "<{"-".repeat(78)}>"
+  var visit = Visit([("wide.ans", row)])
+  expect visit.rows_after("\r").0 == row
+  visit.session.resize((40, 24))
+  expect visit.rows_after(right.repeat(9)).0 == row[40..]
+}
+
+test "a picture is drawn in the VGA's colors" {
+  var visit = Visit([("a.ans", "\x1b[1;33;44mhi")]), pane = tui.Pane.new(80, 24, 0)
+  var display = tui.Display.new(tui.Modes {})
+  _ = visit.press("\r")
+  _ = pane.push(display.draw(visit.frame()))
+  style = Style { color: :rgb(255, 255, 85), background: :rgb(0, 0, 170) }
+  expect pane.row(1)[0] == tui.Run { text: "hi", style }
+}
