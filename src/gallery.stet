@@ -1,10 +1,17 @@
 // The pictures on show.
 import ./grid { Grid }
 import ./groups { DrawnFile, Group }
+import ./preview { Preview }
 
-pub type Picture { pub readonly grid: Grid, pub readonly names: List<Text> } where names.size > 0
+pub type Picture {
+  pub readonly grid: Grid,
+  pub readonly names: List<Text>,
+  pub readonly preview: Preview,
+} where names.size > 0
 
-fn Picture.new(group: Group) -> Picture { Picture { grid: group.grid, names: group.names } }
+fn Picture.new(group: Group) -> Picture {
+  Picture { grid: group.grid, names: group.names, preview: preview.of(group.grid) }
+}
 
 // A picture goes by the name of its first file.
 pub fn Picture.title(self) -> Str { @names[0] }

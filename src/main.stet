@@ -22,8 +22,9 @@ const time_to_stop = 5s
 // Takes over the terminal, runs the view until it ends, and then puts the terminal back.
 fn run_on_screen(shown: Gallery) -> ui.Ending {
   var state = App.new(shown)
+  options = ui.Options { theme: view.theme }
   (ending, received) = terminal.full_screen(time_to_stop, screen => with ScreenIo = screen.io() {
-    ui.run(edit state, (edit draft, edit provider) => with ui.View = edit provider {
+    ui.run(edit state, options, (edit draft, edit provider) => with ui.View = edit provider {
       view.show(shown, edit draft)
     })
   })

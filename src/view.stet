@@ -1,14 +1,21 @@
 // What the screen shows, and what each key does.
 import extra/term_ui as ui
 import extra/tui { Style }
-import ./app { App, Viewer }
+import ./app { App, Shelf, Viewer }
 import ./gallery { Gallery, Picture }
 import ./grid { Grid }
 import ./painting
+import ./preview
+
+// Tiles mark the selection themselves, since the usual reverse video would swap a preview's colors.
+pub const theme = ui.Theme { selection: Style {}, inactive_selection: Style {} }
 
 const heading = Style { color: :cyan, bold: true }
 const muted = Style { dim: true }
 
+const tile_width = preview.width + 2
+const tile_height = preview.height / 2 + 2
+const scroll_bar_width = 1
 const columns_per_step = 8
 const rows_per_wheel_step = 3
 
@@ -30,15 +37,33 @@ fn title_bar(title: Str, detail: Str) {
 
 fn front_page(shown: Gallery, edit state: App) {
   title_bar("Bulletin Board Art Gallery", summary(shown))
-  edit shelf = state.shelf
-  shelf.selected = ui.list("pictures", shelf.pictures.size, shelf.selected, at => {
-    ui.label(caption(shown.pictures[shelf.pictures[at]]))
-  })
-
-  id = shelf.choice() else return
+  tiles(shown, edit state.shelf)
+  id = state.shelf.choice() else return
   if ui.is_pressed(:enter, help: "open") { state.open(id) }
   if ui.is_pressed(:char('f'), help: "files") { state.listing_files_of = id }
 }
+
+fn tiles(shown: Gallery, edit shelf: Shelf) {
+  ui.with_size((columns, _) => {
+    across = ((columns - scroll_bar_width) / tile_width).clamp(1, 1 << 16)
+    shelf.selected = ui.grid("tiles", shelf.pictures.size, shelf.selected, across, gap: 0, at => {
+      tile(shown.pictures[shelf.pictures[at]], is_selected: at == shelf.selected)
+    })
+  })
+}
+
+fn tile(picture: Picture, is_selected: Bool) {
+  ui.canvas(width: :fixed(tile_width), height: :fixed(tile_height), (edit frame) => {
+    if is_selected { painting.paint_border(edit frame, heading) }
+    painting.paint_preview(edit frame, 1, 1, picture.preview)
+    copies = copies_mark(picture)
+    name = tui.truncate(file_name(picture.title()), max(preview.width - copies.size, 0))
+    style = if is_selected { Style { ..heading, reverse: true } } else { Style {} }
+    frame.put(1, tile_height - 1, name + copies, style)
+  })
+}
+
+fn file_name(path: Str) -> Str { path.cut_last('/').1 else path }
 
 fn summary(shown: Gallery) -> Text {
   pictures = shown.pictures.size.with_noun("picture", "pictures")
@@ -47,16 +72,15 @@ fn summary(shown: Gallery) -> Text {
   "{pictures} in {files}{left_out}"
 }
 
-fn caption(picture: Picture) -> Text {
-  copies = picture.names.size - 1
-  if copies > 0 { "{picture.title()} +{copies}" } else { picture.title() }
+fn copies_mark(picture: Picture) -> Text {
+  if picture.names.size > 1 { " +{picture.names.size - 1}" } else { "" }
 }
 
 fn picture_page(shown: Gallery, edit state: App) {
   edit viewer = state.viewer else return
   id = viewer.picture
   picture = shown.pictures[id]
-  title_bar(caption(picture), position(viewer, picture.grid))
+  title_bar(picture.title() + copies_mark(picture), position(viewer, picture.grid))
   ui.with_size((columns, rows) => {
     scroll(edit viewer, picture.grid, columns, rows)
     ui.canvas(

@@ -15,7 +15,7 @@ type Visit { shown: Gallery, state: App, session: ui.Session }
 fn Visit.new(files: [(Str, Str)], size: (Int, Int) = (80, 24)) -> Visit {
   shown =
     Gallery.new(files.map(((name, source)) => DrawnFile { name, grid: screen_file.draw(source) }))
-  Visit { state: App.new(shown), shown, session: ui.Session.new(size) }
+  Visit { state: App.new(shown), shown, session: ui.Session.new(size, theme) }
 }
 
 fn Visit.frame(edit self) -> tui.Frame {
@@ -85,4 +85,22 @@ test "a picture is drawn in the VGA's colors" {
   _ = pane.push(display.draw(visit.frame()))
   style = Style { color: :rgb(255, 255, 85), background: :rgb(0, 0, 170) }
   expect pane.row(1)[0] == tui.Run { text: "hi", style }
+}
+
+test "an ordinary terminal has three previews to a row, and the arrows move among them" {
+  var visit = Visit([("a", "1"), ("b", "2"), ("c", "3"), ("d", "4"), ("1994/e", "5")])
+  expect visit.press("{down}{right}").lines().any(line => line.words().list() == ["a", "b", "c"])
+  expect ui.highlighted_text(visit.frame()).trim() == "e"
+  expect visit.press("\r").starts_with("1994/e")
+}
+
+test "a preview shows the picture's outline" {
+  var visit = Visit([("a.ans", "\x1b[41m   \x1b[40m \x1b[41m ")])
+  expect visit.press("").contains("║▀▀▀ ▀  ")
+}
+
+test "a long name leaves room for the count of copies" {
+  name = "the-longest-welcome-screen.ans"
+  var visit = Visit([(name, "same"), ("z", "same")])
+  expect visit.press("").contains("the-longest-welcome-… +1")
 }
