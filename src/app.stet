@@ -1,5 +1,6 @@
 // Where the visitor is in the gallery. This module knows nothing about the terminal.
 import ./gallery { Gallery, PictureId }
+import ./search { Query, Scope }
 
 // Pictures to choose from, and the position of the one that's selected.
 pub data Shelf { pictures: List<PictureId>, selected: Size = 0 }
@@ -9,9 +10,30 @@ pub fn Shelf.choice(self) -> PictureId? { @pictures.get(@selected) }
 // An open picture, and how far it has been scrolled.
 pub data Viewer { picture: PictureId, left: Size = 0, top: Size = 0 }
 
-pub data App { shelf: Shelf, viewer: Viewer? = none, listing_files_of: PictureId? = none }
+pub data Filter { typed: Text = "", scope: Scope = :both }
 
-pub fn App.new(shown: Gallery) -> App { App { shelf: Shelf { pictures: shown.ids() } } }
+// `shelf` has the pictures that `filter` lets through.
+pub type App {
+  pub readonly filter: Filter = Filter {},
+  pub shelf: Shelf,
+  pub is_typing: Bool = false,
+  pub viewer: Viewer? = none,
+  pub listing_files_of: PictureId? = none,
+}
+
+pub fn App.new(shown: Gallery) -> App {
+  var state = App { shelf: Shelf { pictures: [] } }
+  state.set_filter(shown, Filter {})
+  state
+}
+
+// The selection stays on its picture, if that still matches.
+pub fn App.set_filter(edit self, shown: Gallery, take filter: Filter) {
+  pictures = shown.matching(Query.new(filter.typed, filter.scope))
+  chosen = @shelf.choice()
+  @shelf = Shelf { selected: pictures.find_where(id => id == chosen) else 0, pictures }
+  @filter = filter
+}
 
 pub fn App.open(edit self, picture: PictureId) { @viewer = Viewer { picture } }
 

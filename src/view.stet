@@ -23,7 +23,7 @@ const rows_per_wheel_step = 3
 // `if ui.is_pressed(…)`.
 pub fn show(shown: Gallery, edit state: App) {
   if state.viewer is none { front_page(shown, edit state) } else { picture_page(shown, edit state) }
-  if ui.is_pressed(:char('q'), help: "quit") { ui.quit() }
+  if not state.is_typing and ui.is_pressed(:char('q'), help: "quit") { ui.quit() }
   ui.key_help()
   if state.listing_files_of is some(id) { files_dialog(shown.pictures[id], edit state) }
 }
@@ -37,10 +37,45 @@ fn title_bar(title: Str, detail: Str) {
 
 fn front_page(shown: Gallery, edit state: App) {
   title_bar("Bulletin Board Art Gallery", summary(shown))
+  filter_bar(shown, edit state)
+  if shown.pictures.is_empty() { return notice("This folder has no screens.") }
+  if state.shelf.pictures.is_empty() { return notice("Nothing matches.") }
   tiles(shown, edit state.shelf)
-  id = state.shelf.choice() else return
-  if ui.is_pressed(:enter, help: "open") { state.open(id) }
-  if ui.is_pressed(:char('f'), help: "files") { state.listing_files_of = id }
+  if not state.is_typing and state.shelf.choice() is some(id) {
+    if ui.is_pressed(:enter, help: "open") { state.open(id) }
+    if ui.is_pressed(:char('f'), help: "files") { state.listing_files_of = id }
+  }
+}
+
+fn notice(message: Str) {
+  ui.column(height: :fill, padding: (2, 2), () => ui.text(message, align: :center))
+}
+
+fn filter_bar(shown: Gallery, edit state: App) {
+  var filter = state.filter
+  ui.row(gap: 1, () => {
+    ui.label("Filter:", style: muted)
+    if state.is_typing {
+      ui.autofocus("filter")
+      if ui.text_input("filter", edit filter.typed) { state.is_typing = false }
+    } else {
+      ui.label(filter.typed, width: :fill)
+    }
+
+    matches = state.shelf.pictures.size.with_noun("match", "matches")
+    count = if filter.typed.is_blank() { "" } else { "{matches} in " }
+    ui.label(count + filter.scope.title, style: muted)
+  })
+
+  if state.is_typing and ui.is_pressed(:down, help: "choose") { state.is_typing = false }
+  if not state.is_typing and ui.is_pressed(:char('/'), help: "filter") { state.is_typing = true }
+  if ui.is_pressed(:tab, help: "names/words") { filter.scope = filter.scope.next() }
+  if (state.is_typing or not filter.typed.is_empty()) and ui.is_pressed(:escape, help: "clear") {
+    filter.typed.clear()
+    state.is_typing = false
+  }
+
+  if filter != state.filter { state.set_filter(shown, filter) }
 }
 
 fn tiles(shown: Gallery, edit shelf: Shelf) {

@@ -104,3 +104,48 @@ test "a long name leaves room for the count of copies" {
   var visit = Visit([(name, "same"), ("z", "same")])
   expect visit.press("").contains("the-longest-welcome-… +1")
 }
+
+fn three_boards() -> Visit {
+  Visit([("owl.ans", "Quiet nights"), ("hawk.ans", "The Owl's rival"), ("fox.ans", "Free files")])
+}
+
+// Returns the captions of the tiles that are in view after these keys.
+fn Visit.tiles_after(edit self, keys: Str) -> Text {
+  screen = @press(keys).replace("╚", " ").replace("═", " ")
+  screen.words().filter(word => word.ends_with(".ans")).join(" ")
+}
+
+test "the filter narrows the tiles with each key, and Esc clears it" {
+  var visit = three_boards()
+  expect visit.tiles_after("/w") == "owl.ans hawk.ans"
+  expect visit.tiles_after("k") == "hawk.ans" and visit.press("").contains("1 match in")
+  expect visit.press("z").contains("Nothing matches.")
+  expect visit.tiles_after("\x7f") == "hawk.ans"
+  expect visit.tiles_after(escape) == "owl.ans hawk.ans fox.ans"
+  expect visit.rows_after("\r").0 == "The Owl's rival"
+}
+
+test "Tab switches between names and words" {
+  var visit = three_boards()
+  expect visit.tiles_after("/owl") == "owl.ans hawk.ans"
+  expect visit.tiles_after("\t") == "owl.ans"
+  expect visit.tiles_after("\r\t") == "hawk.ans"
+}
+
+test "letters that are shortcuts can be typed in the filter" {
+  var visit = three_boards()
+  expect visit.tiles_after("/q") == "owl.ans" and not visit.session.has_quit()
+  expect visit.tiles_after("\x7ffr") == "fox.ans"
+}
+
+test "after typing, the keys choose among the matches, and the filter outlasts a visit to one" {
+  var visit = three_boards()
+  expect visit.rows_after("/owl{each("\r", down)}{right}\r").0 == "The Owl's rival"
+  expect visit.tiles_after(escape) == "owl.ans hawk.ans"
+  expect visit.tiles_after("/ quiet") == "owl.ans"
+}
+
+test "an empty folder says so" {
+  var visit = Visit([])
+  expect visit.press("\rf").contains("This folder has no screens.")
+}
