@@ -1,0 +1,94 @@
+// Measures how much of one picture is found in another.
+//
+// A picture is cut into small overlapping patches, which are compared by their characters, so that
+// new colors make no difference. Unrelated art shares many patches too, since it's all made of the
+// same few blocks. But those are scattered, whereas the patches of a part that was kept have all
+// moved by the same distance. So only patches that have moved together count.
+import arrays
+import xxh
+import ./cp437
+import ./grid { Cell, Grid }
+
+// A patch is this wide, and two rows tall.
+const patch_width = 6
+
+// This many patches have to move together. It's a little more than a lone character is in.
+const min_patches_together = 16
+
+pub type Percent = Int where 0 <= it <= 100
+
+data Patch { hash: u32, row: i32, column: i16 }
+
+// Each different patch of a picture, where it first appears. They're sorted by their hashes.
+pub type Fingerprint { patches: List<Patch> }
+
+pub fn Fingerprint.new(drawn: Grid) -> Fingerprint {
+  var patches = List<Patch>()
+  for line in drawn.lines {
+    add_patches(edit patches, line.row, drawn.cells(line.row - 1), line.cells)
+    if drawn.cells(line.row + 1).is_empty() {
+      add_patches(edit patches, line.row + 1, line.cells, [])
+    }
+  }
+
+  patches.sort_by_int(patch => Int(patch.hash))
+  patches.dedup_by(patch => patch.hash)
+  Fingerprint { patches: copy patches[..] }
+}
+
+// Patches may hang over the edges, so that a picture has the same ones wherever it's placed.
+fn add_patches(edit patches: List<Patch>, lower_row: Size, upper: [Cell], lower: [Cell]) {
+  for column in 1 - patch_width..max(upper.size, lower.size) {
+    var cells = [grid.blank; 2 * patch_width]
+    for at in 0..patch_width {
+      cells[at] = upper.get(column + at) else grid.blank
+      cells[patch_width + at] = lower.get(column + at) else grid.blank
+    }
+
+    hash = hash_of(cells) else continue
+    patches.push(Patch { hash, row: i32(lower_row - 1), column: i16(column) })
+  }
+}
+
+// Returns none for a patch with nothing to recognize.
+fn hash_of(cells: [Cell; 2 * patch_width]) -> u32? {
+  first = cells[0]
+  if cells.any(cell => cell.code != first.code) {
+    return xxh.xxh32(arrays.map(cells, cell => cell.code))
+  }
+
+  // Some art is all colored spaces or blocks, so its shapes are where the color changes.
+  is_solid = first.code == cp437.space or first.code == cp437.full_block
+  if not is_solid or cells.all(cell => cell == first) { return none }
+  xxh.xxh32(arrays.map(cells, cell => if cell == first { u8(1) } else { u8(0) }), seed: 1)
+}
+
+// Returns the share of the two pictures' patches that they have in common.
+pub fn between(a: Fingerprint, b: Fingerprint) -> Percent {
+  if a.patches.is_empty() or b.patches.is_empty() { return 0 }
+  var moves = shared_patch_moves(a.patches, b.patches)
+  moves.sort()
+  enough = min(min_patches_together, min(a.patches.size, b.patches.size))
+  var kept = 0
+  for together in moves.chunks_by(move => move) {
+    if together.size >= enough { kept += together.size }
+  }
+
+  200 * kept / (a.patches.size + b.patches.size)
+}
+
+// Returns how many rows and columns each patch that's in both lists has moved by.
+fn shared_patch_moves(a: [Patch], b: [Patch]) -> List<(Int, Int)> {
+  var moves = List<(Int, Int)>(), in_a = 0, in_b = 0
+  while in_a < a.size and in_b < b.size {
+    (first, second) = (a[in_a], b[in_b])
+    if first.hash == second.hash {
+      moves.push((Int(second.row) - first.row, Int(second.column) - first.column))
+    }
+
+    if first.hash <= second.hash { in_a += 1 }
+    if second.hash <= first.hash { in_b += 1 }
+  }
+
+  moves
+}

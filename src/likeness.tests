@@ -1,0 +1,71 @@
+import random
+import ./drawing
+
+fn likeness(a: [u8], b: [u8]) -> Percent {
+  between(Fingerprint.new(drawing.draw(a)), Fingerprint.new(drawing.draw(b)))
+}
+
+// Returns 20 rows of overlapping boxes, in which each box is filled with one of `paints`.
+fn art(seed: u64, paints: [Str]) -> List<Text> {
+  var rng = random.new(seed), cells = List.filled(20, List.filled(60, 0))
+  for _ in 0..60 {
+    (left, top, paint) = (rng.below(52), rng.below(17), rng.below(paints.size))
+    (width, height) = (1 + rng.below(8), 1 + rng.below(3))
+    for row in top..top + height {
+      for column in left..left + width { cells[row][column] = paint }
+    }
+  }
+
+  cells.map(row => row.map(paint => copy paints[paint]).join(""))
+}
+
+const shades = [" ", "#", "=", ":"]
+
+test "new colors make no difference" {
+  seed = u64(each(0..5))
+  recolored = art(seed, [" ", "\x1b[1;31m#", "\x1b[32m=", "\x1b[35m:"])
+  expect likeness(art(seed, shades).join("\n"), recolored.join("\n")) == 100
+}
+
+test "nor does moving the picture" {
+  rows = art(u64(each(0..5)), shades)
+  expect likeness(rows.join("\n"), "\n\n\n" + rows.map(row => "       {row}").join("\n")) == 100
+}
+
+test "art that's all colored spaces is known by its shapes" {
+  warm = ["\x1b[40m ", "\x1b[41m ", "\x1b[43m "]
+  cool = ["\x1b[40m ", "\x1b[44m ", "\x1b[46m "]
+  expect likeness(art(1, warm).join("\n"), art(1, cool).join("\n")) == 100
+  expect likeness(art(1, warm).join("\n"), art(2, warm).join("\n")) < 10
+}
+
+test "a picture is still recognized with rows added or written over" {
+  rows = art(u64(each(0..5)), shades)
+  (upper, lower) = (rows[..10].join("\n"), rows[10..].join("\n"))
+  original = "{upper}\n{lower}"
+  expect 70 < likeness(original, "{upper}\n\n   Merry Christmas to all\n\n{lower}") < 100
+  expect 70 < likeness(original, "{original}\x1b[9;20HNow at 28,800 baud!") < 100
+}
+
+test "a few lines of text are recognized with a new number" {
+  before = "Welcome to the Night Owl\nCall 555-0134\nYour sysop is Ann"
+  expect likeness(before, before.replace("0134", "0199")) > 70
+  expect likeness(before, "Welcome to Pirate Cove\nNo new users\nGo away") < 20
+}
+
+test "unrelated art in the same style isn't alike" {
+  seed = u64(each(0..20))
+  expect likeness(art(seed, shades).join("\n"), art(seed + 100, shades).join("\n")) < 10
+  expect likeness(art(seed, [" ", "#"]).join("\n"), art(seed + 100, [" ", "#"]).join("\n")) < 20
+}
+
+test "a blank picture is like nothing" { expect likeness("", "") == 0 and likeness("", "x") == 0 }
+
+test "the smallest picture, and the lowest, can be compared" {
+  expect likeness("x", "{"\x1b[65535B".repeat(40_000)}\x1b[31mx") == 100 and likeness("x", "y") == 0
+}
+
+test "likeness is the same both ways" (common: List<u8>, a: List<u8>, b: List<u8>) {
+  (first, second) = (concat([a, common]), concat([common, b]))
+  expect likeness(first, second) == likeness(second, first)
+}
