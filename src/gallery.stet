@@ -1,6 +1,8 @@
 // The pictures on show.
+import cores
 import ./grid { Grid }
 import ./groups { DrawnFile, Group }
+import ./likeness { Fingerprint, Percent }
 import ./preview { Preview }
 import ./search { Query, Searchable }
 
@@ -9,6 +11,7 @@ pub type Picture {
   pub readonly names: List<Text>,
   pub readonly preview: Preview,
   pub readonly text: Searchable,
+  pub readonly fingerprint: Fingerprint,
 } where names.size > 0
 
 fn Picture.new(group: Group) -> Picture {
@@ -17,6 +20,7 @@ fn Picture.new(group: Group) -> Picture {
     names: group.names,
     preview: preview.of(group.grid),
     text: Searchable.new(group.names, group.grid),
+    fingerprint: Fingerprint.new(group.grid),
   }
 }
 
@@ -29,7 +33,7 @@ pub type PictureId = index of Gallery.pictures
 pub type Gallery { pub readonly pictures: List<Picture>, pub readonly left_out: Size }
 
 pub fn Gallery.new(files: [DrawnFile], left_out: Size = 0) -> Gallery {
-  Gallery { pictures: groups.group(files).map(group => Picture.new(group)), left_out }
+  Gallery { pictures: cores.map(groups.group(files), group => Picture.new(group)), left_out }
 }
 
 pub fn Gallery.matching(self, query: Query) -> List<PictureId> {
@@ -47,4 +51,32 @@ pub fn Gallery.matching(self, query: Query) -> List<PictureId> {
   }
 
   found
+}
+
+const min_likeness = 33
+
+pub data Reworking { picture: PictureId, likeness: Percent }
+
+// Returns the pictures that appear to be reworkings of this one, with the most alike first.
+pub fn Gallery.reworkings(self, original: PictureId) -> List<Reworking> {
+  require Int(original) < @pictures.size
+  claim every found in result { found.picture != original and found.likeness >= min_likeness }
+  claim every at in 1..result.size { result[at - 1].likeness >= result[at].likeness }
+
+  // None that's alike enough is left out.
+  claim every at in 0..@pictures.size {
+    at == Int(original)
+      or likeness.between(@pictures[original].fingerprint, @pictures[at].fingerprint) < min_likeness
+      or any found in result { Int(found.picture) == at }
+  }
+
+  var reworkings = List<Reworking>()
+  for id: PictureId, picture in @pictures {
+    share = likeness.between(@pictures[original].fingerprint, picture.fingerprint)
+    if id != original and share >= min_likeness {
+      reworkings.push(Reworking { picture: id, likeness: share })
+    }
+  }
+
+  reworkings.sorted_by(found => -found.likeness)
 }

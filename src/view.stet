@@ -1,7 +1,7 @@
 // What the screen shows, and what each key does.
 import extra/term_ui as ui
 import extra/tui { Style }
-import ./app { App, Shelf, Viewer }
+import ./app { App, Reworkings, Shelf, Viewer }
 import ./gallery { Gallery, Picture }
 import ./grid { Grid }
 import ./painting
@@ -22,10 +22,30 @@ const rows_per_wheel_step = 3
 // This runs again after every key, so change the state only inside a handler, such as
 // `if ui.is_pressed(…)`.
 pub fn show(shown: Gallery, edit state: App) {
-  if state.viewer is none { front_page(shown, edit state) } else { picture_page(shown, edit state) }
-  if not state.is_typing and ui.is_pressed(:char('q'), help: "quit") { ui.quit() }
+  if edit state.pages.last() is some(page) {
+    match edit page {
+      :picture(viewer) => picture_page(shown, edit viewer)
+      :reworkings(reworkings) => reworkings_page(shown, edit reworkings)
+    }
+  } else {
+    front_page(shown, edit state)
+  }
+
+  if not state.is_typing { shortcuts(shown, edit state) }
   ui.key_help()
   if state.listing_files_of is some(id) { files_dialog(shown.pictures[id], edit state) }
+}
+
+fn shortcuts(shown: Gallery, edit state: App) {
+  if state.current_picture() is some(id) {
+    is_open = state.pages.last() is some(:picture(_))
+    if not is_open and ui.is_pressed(:enter, help: "open") { state.open(id) }
+    if ui.is_pressed(:char('r'), help: "reworkings") { state.list_reworkings(shown, id) }
+    if ui.is_pressed(:char('f'), help: "files") { state.listing_files_of = id }
+  }
+
+  if not state.pages.is_empty() and ui.is_pressed(:escape, help: "back") { state.go_back() }
+  if ui.is_pressed(:char('q'), help: "quit") { ui.quit() }
 }
 
 fn title_bar(title: Str, detail: Str) {
@@ -40,11 +60,18 @@ fn front_page(shown: Gallery, edit state: App) {
   filter_bar(shown, edit state)
   if shown.pictures.is_empty() { return notice("This folder has no screens.") }
   if state.shelf.pictures.is_empty() { return notice("Nothing matches.") }
-  tiles(shown, edit state.shelf)
-  if not state.is_typing and state.shelf.choice() is some(id) {
-    if ui.is_pressed(:enter, help: "open") { state.open(id) }
-    if ui.is_pressed(:char('f'), help: "files") { state.listing_files_of = id }
-  }
+  tiles(shown, edit state.shelf, note: _ => "")
+}
+
+fn reworkings_page(shown: Gallery, edit reworkings: Reworkings) {
+  count = reworkings.shelf.pictures.size
+  title_bar("Reworkings of {shown.pictures[reworkings.original].title()}", "{count} found")
+  if count == 0 { return notice("No other screen looks like this one.") }
+
+  // The component keeps this page's scrolling apart from the page that it was opened from.
+  ui.component("reworkings of {Int(reworkings.original)}", () => {
+    tiles(shown, edit reworkings.shelf, note: at => "{reworkings.likenesses[at]}% alike")
+  })
 }
 
 fn notice(message: Str) {
@@ -78,19 +105,21 @@ fn filter_bar(shown: Gallery, edit state: App) {
   if filter != state.filter { state.set_filter(shown, filter) }
 }
 
-fn tiles(shown: Gallery, edit shelf: Shelf) {
+// `note` returns what to write above the tile at a position.
+fn tiles(shown: Gallery, edit shelf: Shelf, note: fn(Size) -> Text) {
   ui.with_size((columns, _) => {
     across = ((columns - scroll_bar_width) / tile_width).clamp(1, 1 << 16)
     shelf.selected = ui.grid("tiles", shelf.pictures.size, shelf.selected, across, gap: 0, at => {
-      tile(shown.pictures[shelf.pictures[at]], is_selected: at == shelf.selected)
+      tile(shown.pictures[shelf.pictures[at]], note(at), is_selected: at == shelf.selected)
     })
   })
 }
 
-fn tile(picture: Picture, is_selected: Bool) {
+fn tile(picture: Picture, note: Str, is_selected: Bool) {
   ui.canvas(width: :fixed(tile_width), height: :fixed(tile_height), (edit frame) => {
     if is_selected { painting.paint_border(edit frame, heading) }
     painting.paint_preview(edit frame, 1, 1, picture.preview)
+    frame.put(tile_width - 1 - note.size, 0, note, muted)
     copies = copies_mark(picture)
     name = tui.truncate(file_name(picture.title()), max(preview.width - copies.size, 0))
     style = if is_selected { Style { ..heading, reverse: true } } else { Style {} }
@@ -111,10 +140,8 @@ fn copies_mark(picture: Picture) -> Text {
   if picture.names.size > 1 { " +{picture.names.size - 1}" } else { "" }
 }
 
-fn picture_page(shown: Gallery, edit state: App) {
-  edit viewer = state.viewer else return
-  id = viewer.picture
-  picture = shown.pictures[id]
+fn picture_page(shown: Gallery, edit viewer: Viewer) {
+  picture = shown.pictures[viewer.picture]
   title_bar(picture.title() + copies_mark(picture), position(viewer, picture.grid))
   ui.with_size((columns, rows) => {
     scroll(edit viewer, picture.grid, columns, rows)
@@ -122,9 +149,6 @@ fn picture_page(shown: Gallery, edit state: App) {
       (edit frame) => painting.paint_grid(edit frame, picture.grid, viewer.left, viewer.top)
     )
   })
-
-  if ui.is_pressed(:char('f'), help: "files") { state.listing_files_of = id }
-  if ui.is_pressed(:escape, help: "back") { state.go_back() }
 }
 
 fn position(viewer: Viewer, drawn: Grid) -> Text {

@@ -149,3 +149,63 @@ test "an empty folder says so" {
   var visit = Visit([])
   expect visit.press("\rf").contains("This folder has no screens.")
 }
+
+const owl = "Welcome to the Night Owl\nCall 555-0134\nYour sysop is Ann"
+
+fn owl_through_the_years() -> Visit {
+  Visit([
+    ("1991.ans", owl),
+    ("1993.ans", owl.replace("0134", "0199")),
+    ("1995.ans", "\x1b[1;35m{owl}"),
+    ("copy.ans", owl),
+    ("cove.ans", "Pirate Cove\nNo new users"),
+  ])
+}
+
+test "r lists a picture's reworkings, with the most alike first" {
+  var visit = owl_through_the_years()
+  expect visit.tiles_after(each("r", "\rr")) == "1991.ans 1995.ans 1993.ans"
+  screen = visit.press("")
+  expect screen.starts_with("Reworkings of 1991.ans") and screen.contains("2 found")
+  expect screen.contains("100% alike")
+}
+
+test "reworkings are found outside the filter too" {
+  var visit = owl_through_the_years()
+  expect visit.tiles_after("/0199\rr") == "1993.ans 1991.ans 1995.ans"
+}
+
+test "a reworking can be opened, and Esc retraces each step" {
+  var visit = owl_through_the_years()
+  expect visit.press("\rr{right}\r").contains("555-0199")
+  expect visit.press("r").starts_with("Reworkings of 1993.ans")
+  expect visit.press(escape).contains("555-0199")
+  expect visit.press(escape).starts_with("Reworkings of 1991.ans")
+  expect ui.highlighted_text(visit.frame()).trim() == "1993.ans"
+  expect visit.press(escape).contains("555-0134")
+  expect visit.press(escape).contains("4 pictures in 5 files")
+}
+
+test "a picture with no reworkings says so" {
+  var visit = owl_through_the_years()
+  expect visit.press("{end}r\rfr").contains("No other screen looks like this one.")
+}
+
+test "any keys work at any size, and Esc leads back to the front page" (
+  choices: List<u8>,
+  columns: u8,
+  rows: u8,
+) {
+  var visit = owl_through_the_years()
+  visit.session.resize((columns % 100, rows % 30))
+  for choice in choices.first_items(30) {
+    _ = visit.frame()
+    events = visit.session.active_events().filter(event => event != :key(:char('q'), :plain))
+    visit.session.send_event(events[choice % events.size])
+  }
+
+  _ = visit.frame()
+  for _ in 0..visit.state.pages.size + 2 { _ = visit.press(escape) }
+  visit.session.resize((80, 24))
+  expect visit.tiles_after("").contains("cove.ans") and visit.state.pages.is_empty()
+}
