@@ -30,6 +30,13 @@ pub fn glyph(code: u8) -> Char {
   glyphs[code]
 }
 
+// Returns the code that has this picture.
+pub fn code_of(char: Char) -> u8? {
+  claim if result is some(code) { glyph(code) == char }
+
+  u8(try glyphs.find(char))
+}
+
 pub fn is_blank(code: u8) -> Bool { code is 0x00 | 0x20 | 0xff }
 
 test "line and block characters are translated" {

@@ -46,6 +46,8 @@ pub fn token_at(bytes: [u8], at: Size) -> Token {
   Token { command: single_byte(bytes[at]), end: at + 1 }
 }
 
+pub fn is_drawn(byte: u8) -> Bool { byte != escape and single_byte(byte) is :put(_) }
+
 // The other control bytes are pictures, such as ♥ and ►.
 table single_byte(byte: u8) -> Command {
   0x07 => :skip

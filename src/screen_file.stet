@@ -2,11 +2,16 @@
 // says what kind of screen the picture was made for.
 must only panic explicitly
 
+import ./cp437
 import ./drawing { Columns, Mode }
+import ./escapes
 import ./grid { Grid }
 
 // DOS stopped showing a file at Ctrl-Z.
 const end_of_text = 0x1a
+
+const byte_order_mark = "\u{feff}"
+const no_break_space = '\u{a0}'
 
 const sauce_size = 128
 const comment_line_size = 64
@@ -23,7 +28,29 @@ pub fn draw(file: [u8]) -> Grid {
   claim terminates
 
   (body, mode) = without_sauce(file)
-  drawing.draw(body[..body.find_or_end(end_of_text)], mode)
+  picture = body[..body.find_or_end(end_of_text)]
+  if picture.utf8() is some(text) and was_saved_as_utf8(text) {
+    drawing.draw(to_cp437(text.trim_prefix(byte_order_mark)), mode)
+  } else {
+    drawing.draw(picture, mode)
+  }
+}
+
+// Old art can be valid UTF-8 by chance, as █▓ is, but it then spells characters that no PC had.
+fn was_saved_as_utf8(text: Str) -> Bool {
+  text.starts_with(byte_order_mark)
+    or text.chars.any(char => Int(char) > 0x7f and cp437.code_of(char) is not none)
+}
+
+fn to_cp437(text: Str) -> List<u8> { text.char_list().map(char => byte_for(char)) }
+
+fn byte_for(char: Char) -> u8 {
+  // A picture such as ←, whose code is ESC, never turns into a command.
+  claim Int(char) <= 0x7f or escapes.is_drawn(result)
+
+  if Int(char) <= 0x7f { return u8(Int(char)) }
+  if char == no_break_space { return cp437.space }
+  if cp437.code_of(char) is some(code) and escapes.is_drawn(code) { code } else { '?' }
 }
 
 fn without_sauce(file: [u8]) -> ([u8], Mode) {

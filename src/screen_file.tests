@@ -36,3 +36,16 @@ test "a width that makes no sense is ignored" {
 test "any record can be read" (body: List<u8>, fields: [u8; 121]) {
   expect draw(concat([body, "SAUCE00", fields])).width() <= 255
 }
+
+test "a copy that was saved as UTF-8 is the same picture" {
+  original = concat(["\x1b[31m", [0xc9, 0xcd, 0xbb, 0x03, 0xff], "Caf", [0x82]])
+  expect draw("{each("", "\u{feff}")}\x1b[31m╔═╗♥\u{a0}Café") == draw(original)
+}
+
+test "old art that happens to be valid UTF-8 is still old art" {
+  expect draw([0xdb, 0xb2, 0xc4, 0xb0]).text() == "█▓─░"
+}
+
+test "a character that a PC couldn't print is a question mark" {
+  expect draw("█ 日 \u{9b}2J \u{202e} a←[2Jb →").text() == "█ ? ?2J ? a?[2Jb →"
+}
