@@ -1,22 +1,52 @@
-// Types into the built program, PROGRAM, on a terminal of its own, and checks what it draws.
-//
-// Keep this to starting, a key or two and quitting. Test whole screens with a ui.Session.
+// Types into the built program, PROGRAM, on a terminal of its own, and checks what it draws. Its
+// folder is as large as a real board's, and has some hostile files too.
 import exec
 import io
 import net
+import random
 import settings
 import tasks
 import extra/tui
 
+const screen_count = 5000
+const blocks: [u8; 7] = [0x20, 0xb0, 0xb1, 0xb2, 0xdb, 0xdc, 0xdf]
+
 // Plays the program's output on `screen`, which is a terminal emulator, until that shows `text`.
 fn wait_for(terminal: net.Conn, edit screen: tui.Pane, text: Str) {
   while not screen.frame(0).text().contains(text) {
-    output = tasks.limit_waits(10s, () => terminal.next()) catch _ { none }
+    output = tasks.limit_waits(60s, () => terminal.next()) catch _ { none }
     _ = screen.push(output else panic("it didn't show {text}, but {screen.frame(0).text()}"))
   }
 }
 
+// Returns a screenful of colored blocks, with a line of text below it.
+fn welcome_screen(number: Int) -> List<u8> {
+  var rng = random.new(u64(number)), bytes = List<u8>()
+  for _ in 0..22 * 20 {
+    bytes.extend("\x1b[3{1 + rng.below(7)}m")
+    for _ in 0..4 { bytes.push(blocks[rng.below(blocks.size)]) }
+  }
+
+  bytes.extend("\x1b[0mWelcome to node{number}x")
+  bytes
+}
+
+fn save(name: Str, bytes: [u8]) { io.save("art/{name}.ans", bytes, durable: false) }
+
+fn fill_folder() {
+  io.make_folders("art")
+  for number in 0..screen_count { save("screen{number}", welcome_screen(number)) }
+  save("spare", welcome_screen(1234))
+  save("winter", concat([welcome_screen(1234), "\x1b[9;30H Merry Christmas "]))
+
+  save("clears", "\x1b[44m{"\x1b[2J".repeat(100_000)}")
+  save("erases", "x\n".repeat(100_000) + "\x1b[A\x1b[J".repeat(50_000))
+  save("jumps", "\x1b[65535B.\r".repeat(30_000) + "\nbedrock")
+  save("unfinished", "\x1b]\x1b[\"\x1b[M".repeat(100_000))
+}
+
 fn main() {
+  fill_folder()
   program = settings.program("PROGRAM") else panic("PROGRAM isn't set")
   options = exec.Start {
     input: :terminal,
@@ -26,14 +56,24 @@ fn main() {
     input_permit: exec.any_input(),
   }
 
-  io.make_folders("art")
-  io.save("art/welcome.ans", "Welcome aboard")
   :started(child) = exec.start("{program} art", options) else panic("it didn't start")
   terminal = Exec.stream(child, :input) else panic("it has no terminal")
   var screen = tui.Pane.new(80, 24, 0)
-  wait_for(terminal, edit screen, "welcome.ans")
-  terminal.add("\r".bytes)
-  wait_for(terminal, edit screen, "Welcome aboard")
+  steps = [
+    ("", "5,005 pictures in 5,006 files"),
+    ("/bedrock\r\r\x1b[F", "row 1966049981 of 1966050002"),
+    ("\x1b", "1 match in"),
+    ("/\x15node1234x\r", "2 matches in"),
+    ("r", "Reworkings of screen1234.ans"),
+    ("", "1 found"),
+    ("\r", "Merry Christmas"),
+  ]
+
+  for (keys, expected) in steps {
+    terminal.add(keys.bytes)
+    wait_for(terminal, edit screen, expected)
+  }
+
   terminal.add("q".bytes)
 
   // Read to the end, since it can't end while the terminal's buffer is full.
