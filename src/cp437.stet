@@ -1,5 +1,6 @@
 // Code page 437, the characters of the IBM PC. Its video card had a picture for every byte, even
 // for those that are control characters in ASCII.
+must only panic explicitly
 
 pub const space: u8 = 0x20
 pub const full_block: u8 = 0xdb

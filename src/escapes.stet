@@ -1,5 +1,6 @@
 // Reads a screen's bytes as commands. An escape code that isn't known is skipped whole, so that no
 // part of it ends up in the picture.
+must only panic explicitly
 
 const bell = 0x07
 const end_of_music = 0x0e

@@ -1,4 +1,6 @@
 // A finished picture. It keeps only what can be seen, so `==` doesn't depend on how it was drawn.
+must only panic explicitly
+
 import sorted { SortedMap }
 import ./cp437
 

@@ -1,4 +1,6 @@
 // The colors that escape codes have chosen for what's drawn next.
+must only panic explicitly
+
 import ./cp437
 import ./escapes { Number }
 import ./grid { Cell, Color }
