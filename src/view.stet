@@ -96,7 +96,7 @@ fn filter_bar(shown: Gallery, edit state: App) {
 
   if state.is_typing and ui.is_pressed(:down, help: "choose") { state.is_typing = false }
   if not state.is_typing and ui.is_pressed(:char('/'), help: "filter") { state.is_typing = true }
-  if ui.is_pressed(:tab, help: "names/words") { filter.scope = filter.scope.next() }
+  if ui.is_pressed(:tab, help: "scope") { filter.scope = filter.scope.next() }
   if (state.is_typing or not filter.typed.is_empty()) and ui.is_pressed(:escape, help: "clear") {
     filter.typed.clear()
     state.is_typing = false

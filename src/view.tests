@@ -145,6 +145,11 @@ test "after typing, the keys choose among the matches, and the filter outlasts a
   expect visit.tiles_after("/ quiet") == "owl.ans"
 }
 
+test "all of the keys fit an ordinary terminal" {
+  var visit = three_boards()
+  expect visit.press("/owl\r").trim().ends_with("q quit")
+}
+
 test "an empty folder says so" {
   var visit = Visit([])
   expect visit.press("\rf").contains("This folder has no screens.")
