@@ -18,3 +18,35 @@
 6. A screen that was recolored, moved or given new words is listed as a reworking, and a picture
    is never listed as a reworking of itself.
 7. The gallery never changes our files.
+
+## Other rules
+Files
+- A link, a device, or a file or subfolder that can't be read is left out. It's counted on the front
+  page and named on standard error, and the exit code is still 0.
+- The folder is read once, at the start. Pictures are in order of their first files' paths.
+- A picture ends at Ctrl-Z or at its SAUCE record. The record's credits aren't shown or searched.
+- A screen is 80 columns wide, unless its SAUCE record gives a width from 1 to 255.
+- A file that's valid UTF-8 is read as such if it has a byte-order mark, or one of the PC's
+  characters beyond ASCII. Characters that a PC couldn't print become `?`.
+
+Drawing
+- The known codes are ESC [ with A to H, f, J, K, m, s or u, ESC 7 and 8, and modes 7 and 33.
+- Filling the last column wraps at once, so a full row followed by CR LF leaves a blank row.
+- LF alone starts a new line, a form feed clears the screen, and a bell is silent. Control bytes
+  with no job, such as ♥, are drawn.
+- Rows are counted from the top of the whole picture. A number in a code counts as 65,535 at most,
+  and the cursor stops at row 2,147,483,648.
+- Erasing leaves the current background. Erasing the screen paints only its first 25 rows with it.
+- An animation shows its last frame, so a file that ends by clearing the screen is blank.
+- Nothing blinks. Blinking is a bright background if the file asks for iCE colors, and is otherwise
+  ignored. Codes for 256 or more colors are skipped.
+
+Comparing and showing
+- Grids are identical if their cells' characters, colors and positions are. What can't be seen
+  doesn't count, such as hidden writing or trailing blanks. A full block and a colored space differ.
+- A filter's word can be part of a longer one, but can't span a gap or two rows. Lettering that's
+  built from blocks isn't read. A file's name includes its subfolders.
+- A reworking shares at least a third of its small patches of characters, in parts that moved
+  together. Colors and position are ignored, so a recolored copy is "100% alike". Reworkings come
+  from the whole gallery, whatever the filter.
+- A preview shows about one screenful, from the first row that has anything on it.
