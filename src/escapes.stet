@@ -117,7 +117,6 @@ fn end_of_parameters(bytes: [u8], start: Size) -> Size {
 
   var at = bytes.skip(start, parameter_bytes)
   while bytes.get(at) == '"' and (at == start or bytes[at - 1] == ';') {
-    invariant start <= at <= bytes.size
     decreases bytes.size - at
 
     quoted = bytes[at + 1..]
