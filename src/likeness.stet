@@ -4,7 +4,6 @@
 // new colors make no difference. Unrelated art shares many patches too, since it's all made of the
 // same few blocks. But those are scattered, whereas the patches of a part that was kept have all
 // moved by the same distance. So only patches that have moved together count.
-import arrays
 import xxh
 import ./cp437
 import ./grid { Cell, Grid }
@@ -53,14 +52,20 @@ fn add_patches(edit patches: List<Patch>, lower_row: Size, upper: [Cell], lower:
 // Returns none for a patch with nothing to recognize.
 fn hash_of(cells: [Cell; 2 * patch_width]) -> u32? {
   first = cells[0]
+  var shape = [u8(0); 2 * patch_width]
   if cells.any(cell => cell.code != first.code) {
-    return xxh.xxh32(arrays.map(cells, cell => cell.code))
+    for at, cell in cells { shape[at] = cell.code }
+    return xxh.xxh32(shape)
   }
 
   // Some art is all colored spaces or blocks, so its shapes are where the color changes.
   is_solid = first.code == cp437.space or first.code == cp437.full_block
   if not is_solid or cells.all(cell => cell == first) { return none }
-  xxh.xxh32(arrays.map(cells, cell => if cell == first { u8(1) } else { u8(0) }), seed: 1)
+  for at, cell in cells {
+    shape[at] = if cell == first { 1 } else { 0 }
+  }
+
+  xxh.xxh32(shape, seed: 1)
 }
 
 // Returns the share of the two pictures' patches that they have in common.
