@@ -1,6 +1,7 @@
 // A Session runs the view with no terminal.
 import ./groups { DrawnFile }
 import ./screen_file
+import ./screens { boxed, logo, new_text, old_text, under_logo }
 
 const up = "\x1b[A"
 const down = "\x1b[B"
@@ -12,10 +13,14 @@ const escape = "\x1b"
 
 type Visit { shown: Gallery, state: App, session: ui.Session }
 
-fn Visit.new(files: [(Str, Str)], size: (Int, Int) = (80, 24)) -> Visit {
+fn Visit.new(files: [(Str, Str)]) -> Visit {
+  Visit.of_bytes(files.map(((name, source)) => (copy name, copy source.bytes)))
+}
+
+fn Visit.of_bytes(files: [(Text, List<u8>)]) -> Visit {
   shown =
     Gallery.new(files.map(((name, source)) => DrawnFile { name, grid: screen_file.draw(source) }))
-  Visit { state: App.new(shown), shown, session: ui.Session.new(size, theme) }
+  Visit { state: App.new(shown), shown, session: ui.Session.new((80, 24), theme) }
 }
 
 fn Visit.frame(edit self) -> tui.Frame {
@@ -194,6 +199,61 @@ test "a reworking can be opened, and Esc retraces each step" {
 test "a picture with no reworkings says so" {
   var visit = owl_through_the_years()
   expect visit.press("{end}r\rfr").contains("No other screen looks like this one.")
+}
+
+// Presses r on each of the two files, and returns whether it listed the other.
+fn list_each_other(a: [u8], b: [u8]) -> (Bool, Bool) {
+  var visit = Visit.of_bytes([("a.ans", copy a), ("b.ans", copy b)])
+  lists_b = visit.tiles_after("r") == "a.ans b.ans" and visit.press("").contains("1 found")
+  _ = visit.press(escape)
+  (lists_b, visit.tiles_after("{right}r") == "b.ans a.ans" and visit.press("").contains("1 found"))
+}
+
+test "a logo with new words under it is a reworking" {
+  lines = each(3, 4, 8)
+  (a, b) = (under_logo(old_text[..lines]), under_logo(new_text[..lines]))
+  expect list_each_other(screens.file(a), screens.file(b)) == (true, true)
+}
+
+test "a bare logo and the same with a page of text are reworkings" {
+  page = under_logo(old_text + new_text)
+  expect list_each_other(screens.file(logo), screens.file(page)) == (true, true)
+}
+
+test "a logo with new words is a reworking when it's recolored and moved too" {
+  b = screens.file(screens.moved(under_logo(new_text), down: 2, right: 3), screens.red)
+  expect list_each_other(screens.file(under_logo(old_text)), b) == (true, true)
+}
+
+test "a recolored copy comes before one with new words" {
+  var visit = Visit.of_bytes([
+    ("a.ans", screens.file(under_logo(old_text))),
+    ("b.ans", screens.file(under_logo(new_text))),
+    ("red.ans", screens.file(under_logo(old_text), screens.red)),
+  ])
+
+  expect visit.tiles_after("r") == "a.ans red.ans b.ans"
+  screen = visit.press("")
+  expect screen.contains("2 found") and screen.count("% alike") == 2
+  expect screen.count("100% alike") == 1 and screen.cut_text("% alike").0.ends_with("100")
+}
+
+test "the same plain box around other words isn't a reworking" {
+  (a, b) = (screens.file(boxed(old_text, 72)), screens.file(boxed(new_text, 72)))
+  var visit = Visit.of_bytes([("a.ans", a), ("b.ans", b)])
+  expect visit.press("{each("", right)}r").contains("0 found")
+}
+
+const samples = embed "../samples/"
+
+test "another logo in the same lettering isn't a reworking" {
+  var files = samples.map(((name, bytes)) => (copy name, copy bytes))
+  files.insert(0, ("a.ans", screens.file(under_logo(old_text))))
+  var visit = Visit.of_bytes(files)
+  expect visit.press("r").contains("0 found")
+  _ = visit.press(escape)
+  expect visit.tiles_after("/owl-1991\rr") == "owl-1991.ans owl-1994.ans owl-xmas.ans"
+  expect visit.press("").contains("2 found")
 }
 
 test "any keys work at any size, and Esc leads back to the front page" (

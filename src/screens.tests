@@ -1,0 +1,63 @@
+// Parts of welcome screens, as rows, for the tests of reworkings.
+import ./cp437
+
+pub const logo: List<Text> = [
+  "██    ██  ██    ██████  ██    ██  ██████      ████    ██      ██  ██",
+  "████  ██  ██  ██        ██    ██    ██      ██    ██  ██      ██  ██",
+  "██  ████  ██  ██  ████  ████████    ██      ██    ██  ██  ██  ██  ██",
+  "██    ██  ██  ██    ██  ██    ██    ██      ██    ██  ████  ████  ██",
+  "██    ██  ██    ██████  ██    ██    ██        ████    ██      ██  ██████",
+]
+
+pub const old_text: List<Text> = [
+  "Welcome to the Night Owl, open since March 1991.",
+  "Your sysop is Ann. Leave her a note with the C command.",
+  "We run at 2400 baud on one line, so keep your calls short.",
+  "New users get thirty minutes a day until they are checked.",
+  "Upload one file for every ten that you take.",
+  "The board is down on Sunday mornings for its backup.",
+  "No handles in the trading area, and no flames anywhere.",
+  "Press Enter to go on to the main menu.",
+]
+
+pub const new_text: List<Text> = [
+  "Happy holidays from all of us, and thanks for a great 1994!",
+  "Node two is finally here: dial 555-0142 for 14400.",
+  "Trade Wars restarts on New Year's Day with a bigger galaxy.",
+  "A second CD-ROM full of shareware went online last week.",
+  "FidoNet echoes now arrive twice nightly.",
+  "Pizza meet at Luigi's, January 7th, bring your own disks.",
+  "Donations toward a larger hard drive are gladly taken.",
+  "Hit any key when ready...",
+]
+
+pub const red = "\x1b[31m"
+
+// Returns the file that a board would have kept, in code page 437.
+pub fn file(rows: [Text], color: Str = "") -> List<u8> {
+  text = "{color}{rows.join("\r\n")}"
+  text.char_list().map(char => if Int(char) < 0x80 {
+    u8(Int(char))
+  } else {
+    cp437.code_of(char) else panic("a PC has no {char}")
+  })
+}
+
+pub fn under_logo(text: [Text]) -> List<Text> { logo + [""] + text }
+
+pub fn moved(rows: [Text], down: Size, right: Size) -> List<Text> {
+  List.filled(down, "") + rows.map(row => " ".repeat(right) + row)
+}
+
+// Centers the rows in a box that's `width` columns wide in all. `border` has the characters of its
+// top row, of its sides and of its bottom row.
+pub fn boxed(rows: [Text], width: Size, border: Str = "╔═╗║╚═╝") -> List<Text> {
+  parts = border.char_list().map(char => "{char}")
+  var box: List<Text> = [parts[0] + parts[1].repeat(width - 2) + parts[2]]
+  for row in rows {
+    room = width - 2 - row.char_count()
+    box.push("{parts[3]}{" ".repeat(room / 2)}{row}{" ".repeat(room - room / 2)}{parts[3]}")
+  }
+
+  box + [parts[4] + parts[5].repeat(width - 2) + parts[6]]
+}
