@@ -1,4 +1,6 @@
+import random
 import ./screen_file
+import ./screens
 
 test "any files can be hung, found by name and compared" (sources: List<List<u8>>) {
   files = List.filled_by(sources.size, at => DrawnFile {
@@ -11,5 +13,102 @@ test "any files can be hung, found by name and compared" (sources: List<List<u8>
     [id] = shown.matching(Query.new(file.name, :names)) else panic("{file.name} isn't there once")
     expect shown.pictures[id].grid == file.grid
     expect shown.reworkings(id).all(found => shown.pictures[found.picture].grid != file.grid)
+  }
+}
+
+fn gallery_of(sources: [List<u8>]) -> Gallery {
+  Gallery.new(List.filled_by(sources.size, at => DrawnFile {
+    name: "{at}",
+    grid: screen_file.draw(sources[at]),
+  }))
+}
+
+// Returns the positions of each picture's reworkings, in the gallery's order.
+fn Gallery.all_reworkings(self) -> List<List<Int>> {
+  @matching(Query.new("", :names))
+    .map(id => @reworkings(id).map(found => Int(found.picture)).sorted())
+}
+
+type Style = blocks | shades | lines | colors_only
+
+// Returns a logo of 5 rows and 40 columns. Its blocks are blue and yellow if it's `colors_only`.
+fn random_logo(edit rng: random.Rng, style: Style) -> List<Text> {
+  pieces: List<Text> = match style {
+    :blocks => ["  ", "██"]
+    :shades => ["  ", "░░", "▒▓", "██", "▄▄", "▀▀"]
+    :lines => ["  ", "╔═", "═╗", "╚═", "═╝", "║ ", "╠╣"]
+    :colors_only => ["\x1b[34m██", "\x1b[33m██"]
+  }
+
+  List.filled_by(5, _ => List.filled_by(20, _ => copy pieces[rng.below(pieces.size)]).join(""))
+}
+
+fn random_words(edit rng: random.Rng, width: Size) -> Text {
+  var words = ""
+  for _ in 0..width {
+    words.push(if rng.below(6) == 0 { ' ' } else { 'a' + u8(rng.below(26)) })
+  }
+
+  words
+}
+
+// Puts words above, below and beside the logo and in its gaps, or just some of those. They may be
+// boxed or ruled off, and the whole screen is moved, and may be recolored.
+fn random_screen(edit rng: random.Rng, logo: [Text]) -> List<u8> {
+  var rows = List.filled_by(rng.below(20), _ => random_words(edit rng, 60))
+  rule = ["", "─", "═", "▄"][rng.below(4)].repeat(60)
+  (margin, has_words_in_gaps) = (rng.below(12), rng.below(2) == 0)
+  rows.push(rule)
+  for row in logo {
+    middle = if has_words_in_gaps { row.replace("  ", random_words(edit rng, 2)) } else { copy row }
+    rows.push(random_words(edit rng, margin) + middle + random_words(edit rng, margin))
+  }
+
+  rows.push(rule)
+  text = List.filled_by(rng.below(40), _ => random_words(edit rng, 60))
+  rows.append(if rng.below(2) == 0 { text } else { screens.boxed(text, 62 + rng.below(8)) })
+  rows = screens.moved(rows, down: rng.below(5), right: rng.below(10))
+  if rng.below(2) == 0 { return screens.file(rows) }
+  screens.file(rows.map(row => row.replace("[34m", "[32m").replace("[33m", "[35m")), screens.red)
+}
+
+test "screens are reworkings exactly when they have the same logo, whatever the words" (seed: u64) {
+  var rng = random.new(seed)
+  style = each(Style.all)
+  (ours, theirs) = (random_logo(edit rng, style), random_logo(edit rng, style))
+  shown = gallery_of([ours, theirs, ours, theirs].map(logo => random_screen(edit rng, logo)))
+  expect shown.all_reworkings() == [[2], [3], [0], [1]]
+}
+
+test "the same boxes and ruled lines don't make other words a reworking" {
+  border = each("╔═╗║╚═╝", "┌─┐│└─┘", "█▀███▄█", "███████", "░░░░░░░")
+  rule = each("─".repeat(70), "█".repeat(70), "▄▀".repeat(35), "░▒▓{"█".repeat(64)}▓▒░")
+  shown = gallery_of([screens.old_text, screens.new_text].map(text => {
+    boxes = screens.boxed(text[..4], 70, border) + screens.boxed(text[4..], 70, border)
+    screens.file(screens.boxed([copy rule, ""] + boxes + ["", copy rule], 72))
+  }))
+
+  expect shown.all_reworkings() == [[], []]
+}
+
+// Each screen is made from some of the same few parts, so that many pairs are near the limits.
+test "reworkings are mutual, and no picture is its own" (seed: u64) {
+  var rng = random.new(seed)
+  parts = [screens.old_text[..2], screens.new_text[..2], screens.logo]
+  shown = gallery_of(List.filled_by(6, _ => {
+    var rows = List<Text>()
+    for _ in 0..1 + rng.below(4) {
+      width = rng.below(72)
+      for row in parts[rng.below(parts.size)] {
+        rows.push(row.char_list().first_items(width).map(char => "{char}").join(""))
+      }
+    }
+
+    screens.file(rows)
+  }))
+
+  listed = shown.all_reworkings()
+  for at, others in listed {
+    expect others.all(other => other != at and listed[other].has(at))
   }
 }
