@@ -1,12 +1,7 @@
 # Notes
 
 ## Open questions
-- Which files are screens? Boards gave them any extension or none, so every regular file in the
-  folder and below it is taken for one, apart from those whose names begin with a dot.
-- Which terminal should the codes mean? The gallery follows DOS's ANSI.SYS and code page 437, on a
-  page that never scrolls. A board's own macros, such as `@X1F` or `|07`, are shown as text.
-- How alike is a reworking? The spec doesn't say, so the measure is a guess. It hasn't been tried
-  on a real board's files.
+None.
 
 ## Rules that must always hold
 1. Nothing in a file, or in its name, can give orders to my terminal.
@@ -15,12 +10,15 @@
    drawn, and none that were erased, drawn over or hidden.
 4. Files are grouped as one picture exactly when their grids are identical.
 5. No file goes missing: it's under some picture, or I'm told that it couldn't be read.
-6. A screen that was recolored, moved or given new words is listed as a reworking, and a picture
-   is never listed as a reworking of itself.
-7. The gallery never changes our files.
+6. A screen that was recolored, moved or given new words is listed as a reworking. One that keeps
+   another's logo is listed however much of the text is new.
+7. If one picture is listed as a reworking of another, the other is listed for it too, and none is
+   listed for itself.
+8. The gallery never changes our files.
 
 ## Other rules
 Files
+- Every regular file in the folder and below it is a screen, unless its name begins with a dot.
 - A link, a device, or a file or subfolder that can't be read is left out. It's counted on the front
   page and named on standard error, and the exit code is still 0.
 - The folder is read once, at the start. Pictures are in order of their first files' paths.
@@ -30,6 +28,8 @@ Files
   characters beyond ASCII. Characters that a PC couldn't print become `?`.
 
 Drawing
+- Codes mean what they did in DOS's ANSI.SYS and code page 437, on a page that never scrolls. A
+  board's own macros, such as `@X1F` or `|07`, are shown as text.
 - The known codes are ESC [ with A to H, f, J, K, m, s or u, ESC 7 and 8, and modes 7 and 33.
 - Filling the last column wraps at once, so a full row followed by CR LF leaves a blank row.
 - LF alone starts a new line, a form feed clears the screen, and a bell is silent. Control bytes
@@ -46,7 +46,13 @@ Comparing and showing
   doesn't count, such as hidden writing or trailing blanks. A full block and a colored space differ.
 - A filter's word can be part of a longer one, but can't span a gap or two rows. Lettering that's
   built from blocks isn't read. A file's name includes its subfolders.
-- A reworking shares at least a third of its small patches of characters, in parts that moved
-  together. Colors and position are ignored, so a recolored copy is "100% alike". Reworkings come
-  from the whole gallery, whatever the filter.
+- Likeness is the share of two whole screens' small patches of characters that they have in common,
+  in parts that moved together. Colors and position are ignored, so a recolored copy is "100% alike".
+  A screen that's listed for its artwork can have any figure, however low.
+- Reworkings come from the whole gallery, whatever the filter.
+- Artwork is the characters from ░ to ▀ (0xB0 to 0xDF), and not letters, ■ or colored spaces. Inside
+  an area of one such character, its corners are where the color changes.
+- A corner is still in place if its character is laid out as before, for 12 columns on each side and
+  a row above and below. So a logo loses corners where new artwork of the same character comes that
+  near. Only a screen's first 16 corners of each shape count, and none at the end of eight ─ or ═.
 - A preview shows about one screenful, from the first row that has anything on it.

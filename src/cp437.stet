@@ -40,6 +40,9 @@ pub fn code_of(char: Char) -> u8? {
 
 pub fn is_blank(code: u8) -> Bool { code is 0x00 | 0x20 | 0xff }
 
+// These run from ░ to ▀.
+pub fn is_line_or_block(code: u8) -> Bool { code is 0xb0..=0xdf }
+
 test "line and block characters are translated" {
   expect [0xc9, 0xcd, 0xbb, 0xb3].map(code => glyph(u8(code))) == ['╔', '═', '╗', '│']
   expect [0xb0, 0xb1, 0xb2, 0xdb, 0xdc, 0xdf].map(code => glyph(u8(code))) == "░▒▓█▄▀".char_list()

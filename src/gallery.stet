@@ -1,5 +1,6 @@
 // The pictures on show.
 import cores
+import ./artwork { Artwork }
 import ./grid { Grid }
 import ./groups { DrawnFile, Group }
 import ./likeness { Fingerprint, Percent }
@@ -12,6 +13,7 @@ pub type Picture {
   pub readonly preview: Preview,
   pub readonly text: Searchable,
   pub readonly fingerprint: Fingerprint,
+  pub readonly artwork: Artwork,
 } where names.size > 0
 
 fn Picture.new(group: Group) -> Picture {
@@ -21,6 +23,7 @@ fn Picture.new(group: Group) -> Picture {
     preview: preview.of(group.grid),
     text: Searchable.new(group.names, group.grid),
     fingerprint: Fingerprint.new(group.grid),
+    artwork: Artwork.new(group.grid),
   }
 }
 
@@ -57,23 +60,38 @@ const min_likeness = 33
 
 pub data Reworking { picture: PictureId, likeness: Percent }
 
+spec fn is_reworking(a: Picture, b: Picture) -> Bool {
+  likeness.between(a.fingerprint, b.fingerprint) >= min_likeness
+    or artwork.is_shared(a.artwork, b.artwork)
+}
+
 // Returns the pictures that appear to be reworkings of this one, with the most alike first.
 pub fn Gallery.reworkings(self, original: PictureId) -> List<Reworking> {
   require Int(original) < @pictures.size
-  claim every found in result { found.picture != original and found.likeness >= min_likeness }
+  claim every found in result {
+    found.picture != original and is_reworking(@pictures[original], @pictures[found.picture])
+  }
+
+  claim every found in result {
+    found.likeness
+      == likeness.between(@pictures[original].fingerprint, @pictures[found.picture].fingerprint)
+  }
+
   claim every at in 1..result.size { result[at - 1].likeness >= result[at].likeness }
 
-  // None that's alike enough is left out.
+  // None that's alike enough, or that keeps the artwork, is left out.
   claim every at in 0..@pictures.size {
     at == Int(original)
-      or likeness.between(@pictures[original].fingerprint, @pictures[at].fingerprint) < min_likeness
+      or not is_reworking(@pictures[original], @pictures[at])
       or any found in result { Int(found.picture) == at }
   }
 
+  chosen = @pictures[original]
   var reworkings = List<Reworking>()
   for id: PictureId, picture in @pictures {
-    share = likeness.between(@pictures[original].fingerprint, picture.fingerprint)
-    if id != original and share >= min_likeness {
+    if id == original { continue }
+    share = likeness.between(chosen.fingerprint, picture.fingerprint)
+    if share >= min_likeness or artwork.is_shared(chosen.artwork, picture.artwork) {
       reworkings.push(Reworking { picture: id, likeness: share })
     }
   }

@@ -31,6 +31,12 @@ fn welcome_screen(number: Int) -> List<u8> {
   bytes
 }
 
+// Returns 200 rows of random letters.
+fn long_text(seed: u64) -> List<u8> {
+  var rng = random.new(seed)
+  List.filled_by(200 * 80, _ => 'a' + u8(rng.below(26)))
+}
+
 fn save(name: Str, bytes: [u8]) { io.save("art/{name}.ans", bytes, durable: false) }
 
 fn fill_folder() {
@@ -38,10 +44,14 @@ fn fill_folder() {
   for number in 0..screen_count { save("screen{number}", welcome_screen(number)) }
   save("spare", welcome_screen(1234))
   save("winter", concat([welcome_screen(1234), "\x1b[9;30H Merry Christmas "]))
+  save("wordy", concat([welcome_screen(77), "\n", long_text(1)]))
 
   save("clears", "\x1b[44m{"\x1b[2J".repeat(100_000)}")
   save("erases", "x\n".repeat(100_000) + "\x1b[A\x1b[J".repeat(50_000))
   save("jumps", "\x1b[65535B.\r".repeat(30_000) + "\nbedrock")
+  checks = "{"▄▀".repeat(40)}{"▀▄".repeat(40)}".repeat(5000)
+  save("checks1", concat([checks, long_text(2)]))
+  save("checks2", concat([checks, long_text(3)]))
   save("unfinished", "\x1b]\x1b[\"\x1b[M".repeat(100_000))
 }
 
@@ -60,13 +70,21 @@ fn main() {
   terminal = Exec.stream(child, :input) else panic("it has no terminal")
   var screen = tui.Pane.new(80, 24, 0)
   steps = [
-    ("", "5,005 pictures in 5,006 files"),
+    ("", "5,008 pictures in 5,009 files"),
     ("/bedrock\r\r\x1b[F", "row 1966049981 of 1966050002"),
     ("\x1b", "1 match in"),
     ("/\x15node1234x\r", "2 matches in"),
     ("r", "Reworkings of screen1234.ans"),
     ("", "1 found"),
     ("\r", "Merry Christmas"),
+    ("\x1b", "1 found"),
+    ("\x1b", "2 matches in"),
+    ("/\x15node77x\rr", "Reworkings of screen77.ans"),
+    ("", "1 found"),
+    ("", "wordy.ans"),
+    ("\x1b", "2 matches in"),
+    ("/\x15checks1\rr", "Reworkings of checks1.ans"),
+    ("", "1 found"),
   ]
 
   for (keys, expected) in steps {

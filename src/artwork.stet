@@ -1,0 +1,134 @@
+// Finds out whether two pictures have the same artwork, whatever words are around it.
+//
+// Artwork is known by its corners, which a logo has dozens of, a box four at most, and a ruled line
+// none. A corner's shape is where its own character appears around it, so words and colors make no
+// difference, and nor does a frame or a background of another character. The corners of artwork
+// that was kept have the same shapes, and have all moved by the same distance.
+import xxh
+import ./cp437
+import ./grid { Cell, Grid }
+
+// This many corners have to move together. README.md gives this limit to visitors.
+const min_corners = 24
+
+// A shape takes in this many columns on each side. That's more than a block letter, so that other
+// words in the same lettering have other shapes.
+const reach = 12
+const span = 2 * reach + 1
+
+// A pattern can repeat one shape without end, and comparing all of those would take too long.
+const max_repeats = 16
+
+// A straight line of this length belongs to a box or a rule, and not to lettering.
+const ruled_length = 8
+
+data Corner { shape: u32, row: i32, column: i16 }
+
+// Rows are so far apart in this number that two places' difference stands for just one move.
+fn Corner.place(self) -> Int { Int(@row) * 65_536 + @column }
+
+// A picture's corners, sorted by their shapes.
+pub type Artwork { corners: List<Corner> }
+
+pub fn Artwork.new(drawn: Grid) -> Artwork {
+  var corners = List<Corner>()
+  width = drawn.width()
+  for line in drawn.lines {
+    above = padded(drawn.cells(line.row - 1), width)
+    level = padded(line.cells, width)
+    below = padded(drawn.cells(line.row + 1), width)
+    for column, cell in line.cells {
+      if not cp437.is_line_or_block(cell.code) { continue }
+      end = column + span
+      spot = Spot { rows: [above[column..end], level[column..end], below[column..end]] }
+      shape = spot.corner_shape() else continue
+      corners.push(Corner { shape, row: i32(line.row), column: i16(column) })
+    }
+  }
+
+  corners.sort_by_int(corner => Int(corner.shape))
+  var kept = List<Corner>()
+  for alike in corners.chunks_by(corner => corner.shape) {
+    kept.extend(alike.first_items(max_repeats))
+  }
+
+  Artwork { corners: copy kept[..] }
+}
+
+// Returns the row with `reach` blanks beyond each edge of the picture.
+fn padded(cells: [Cell], width: Size) -> List<Cell> {
+  var row = List.filled(reach, grid.blank)
+  row.extend(cells)
+  row.grow_to(width + 2 * reach, grid.blank)
+  row
+}
+
+// The three rows around a line or block character, which is in their middle.
+data Spot { rows: [[Cell]; 3] }
+
+fn Spot.at(self, down: Int, right: Int) -> Cell { @rows[1 + down][reach + right] }
+
+const sides: [(Int, Int); 4] = [(-1, 0), (1, 0), (0, -1), (0, 1)]
+const diagonals: [(Int, Int); 4] = [(-1, -1), (-1, 1), (1, -1), (1, 1)]
+
+// Returns none if this isn't a corner.
+fn Spot.corner_shape(self) -> u32? {
+  middle = @at(0, 0)
+
+  // Inside an area of one character, the artwork is where the color changes.
+  if sides.all(((down, right)) => @at(down, right).code == middle.code) {
+    @shape_by(cell => cell == middle)
+  } else {
+    @shape_by(cell => cell.code == middle.code)
+  }
+}
+
+fn Spot.shape_by(self, is_same: fn(Cell) -> Bool) -> u32? {
+  is_straight =
+    (is_same(@at(0, -1)) and is_same(@at(0, 1))) or (is_same(@at(-1, 0)) and is_same(@at(1, 0)))
+  if is_straight or @ends_ruled_line() { return none }
+  is_slanted = diagonals.any(((down, right)) => is_same(@at(down, right)))
+  if not is_slanted and not @joins_both_ways() { return none }
+
+  var shape = [u8(0); 3 * span]
+  for row, cells in @rows {
+    for column, cell in cells {
+      shape[row * span + column] = if is_same(cell) { 1 } else { 0 }
+    }
+  }
+
+  xxh.xxh32(shape, seed: @at(0, 0).code)
+}
+
+// A flat line above or below only passes by.
+fn Spot.joins_both_ways(self) -> Bool {
+  [@at(0, -1), @at(0, 1)].any(cell => cp437.is_line_or_block(cell.code))
+    and [@at(-1, 0), @at(1, 0)].any(cell => cp437.is_line_or_block(cell.code) and not is_flat(cell))
+}
+
+fn Spot.ends_ruled_line(self) -> Bool {
+  (left, right) = (@rows[1][..reach], @rows[1][reach + 1..])
+  left.last_items(ruled_length).all(is_flat) or right.first_items(ruled_length).all(is_flat)
+}
+
+fn is_flat(cell: Cell) -> Bool { cell.glyph() is '─' | '═' }
+
+pub fn is_shared(a: Artwork, b: Artwork) -> Bool {
+  var moves = corner_moves(a.corners, b.corners)
+  moves.sort_by_int(move => move)
+  moves.chunks_by(move => move).any(together => together.size >= min_corners)
+}
+
+// Returns the distance from each corner of `a` to each corner of `b` that has its shape.
+fn corner_moves(a: [Corner], b: [Corner]) -> List<Int> {
+  var moves = List<Int>(), start = 0
+  for first in a {
+    while start < b.size and b[start].shape < first.shape { start += 1 }
+    for second in b[start..] {
+      if second.shape != first.shape { break }
+      moves.push(second.place() - first.place())
+    }
+  }
+
+  moves
+}

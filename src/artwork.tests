@@ -1,0 +1,58 @@
+import ./screen_file
+import ./screens { boxed, logo, old_text }
+
+fn artwork_of(rows: [Text]) -> Artwork { Artwork.new(screen_file.draw(screens.file(rows))) }
+
+fn share_artwork(a: [Text], b: [Text]) -> Bool { is_shared(artwork_of(a), artwork_of(b)) }
+
+// Returns solid blocks of different widths, which have four corners each.
+fn slabs(count: Size) -> List<Text> {
+  List.filled_by(count, at => "█".repeat(3 + at)).flat_map(row => [copy row, copy row, ""])
+}
+
+test "24 corners are enough, and 23 aren't" {
+  expect share_artwork(slabs(6), slabs(6))
+  expect share_artwork(slabs(5) + ["██", "██"], slabs(5) + ["██", "██"])
+  expect not share_artwork(slabs(5) + ["██", "█"], slabs(5) + ["██", "█"])
+}
+
+test "the corners have to keep their arrangement" {
+  expect not share_artwork(slabs(6), slabs(6)[..9] + [""] + slabs(6)[9..])
+}
+
+test "a box has four corners at most, and a ruled line has none" {
+  expect artwork_of(boxed(old_text, 72)).corners.size == 0
+  expect artwork_of(boxed(["Hi"], 6)).corners.size == 4
+  expect artwork_of(boxed(old_text, 72, each("█▀███▄█", "███████"))).corners.size == 4
+  expect artwork_of([each("══", "██", "▄▀", "─═", "▄ ").repeat(36)]).corners.size == 0
+}
+
+test "letters and signs aren't artwork" {
+  drawn = logo.map(row => row.replace("█", each("#", "M", "■")))
+  expect not share_artwork(drawn, drawn)
+}
+
+test "four block letters are enough, and so is small lettering of lines" {
+  four = logo.map(row => row.char_list().first_items(32).map(char => "{char}").join(""))
+  expect share_artwork(four, four + old_text)
+  lines: List<Text> = [
+    "╔╗╔╦╔═╗╦ ╦╔╦╗  ╔═╗╦ ╦╦",
+    "║║║║║ ╦╠═╣ ║   ║ ║║║║║",
+    "╝╚╝╩╚═╝╩ ╩ ╩   ╚═╝╚╩╝╩═╝",
+  ]
+
+  expect share_artwork(lines, lines + old_text)
+}
+
+test "a logo is known in a new frame, on a new background, and after other artwork" {
+  even = logo.map(row => row.pad_end(72))
+  expect share_artwork(logo, boxed(even, 74))
+  expect share_artwork(logo, boxed([""] + even + [""], 76, "███████"))
+  expect share_artwork(logo, even.map(row => row.replace(" ", "░")))
+  expect share_artwork(logo.reversed() + [""] + logo, slabs(20) + logo)
+}
+
+test "a logo in many colors is known in one" {
+  striped = logo.map(row => row.replace("██", "\x1b[33m█\x1b[36m█"))
+  expect share_artwork(striped, logo)
+}
