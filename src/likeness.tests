@@ -53,6 +53,20 @@ test "a few lines of text are recognized with a new number" {
   expect likeness(before, "Welcome to Pirate Cove\nNo new users\nGo away") < 20
 }
 
+test "added words count even if they only repeat what's there" {
+  expect likeness("Call now!", "Call now!\n\nCall now!") < 100
+  expect likeness("ha ha ha ha", "ha ha ha ha ha") < 100
+}
+
+// With so few words, most additions bring no new patch.
+type Word = ha | ho
+
+test "a screen with more words is never 100% alike" (words: List<Word>, added: Word) {
+  gap = each(" ", "\n", "\n\n")
+  before = words.first_items(20).map(word => "{word.name}{gap}").join("")
+  expect likeness(before, before + added.name) < 100
+}
+
 test "unrelated art in the same style isn't alike" {
   seed = u64(each(0..20))
   expect likeness(art(seed, shades).join("\n"), art(seed + 100, shades).join("\n")) < 10
