@@ -19,7 +19,8 @@ pub type Percent = Int where 0 <= it <= 100
 data Patch { hash: u32, row: i32, column: i16 }
 
 // Each different patch of a picture, where it first appears. They're sorted by their hashes.
-pub type Fingerprint { patches: List<Patch> }
+// Words that repeat others bring no new patch, so only `text_checksum` shows them.
+pub type Fingerprint { patches: List<Patch>, text_checksum: u32 }
 
 pub fn Fingerprint.new(drawn: Grid) -> Fingerprint {
   var patches = List<Patch>()
@@ -32,7 +33,21 @@ pub fn Fingerprint.new(drawn: Grid) -> Fingerprint {
 
   patches.sort_by_int(patch => Int(patch.hash))
   patches.dedup_by(patch => patch.hash)
-  Fingerprint { patches: copy patches[..] }
+  Fingerprint { patches: copy patches[..], text_checksum: text_checksum(drawn) }
+}
+
+// It's the same wherever the words are.
+fn text_checksum(drawn: Grid) -> u32 {
+  var sum: u32 = 0
+  for line in drawn.lines {
+    for cell in line.cells {
+      if cell.code != cp437.space and not cp437.is_line_or_block(cell.code) {
+        sum = sum +% xxh.xxh32([cell.code])
+      }
+    }
+  }
+
+  sum
 }
 
 // Patches may hang over the edges, so that a picture has the same ones wherever it's placed.
@@ -79,7 +94,8 @@ pub fn between(a: Fingerprint, b: Fingerprint) -> Percent {
     if together.size >= enough { kept += together.size }
   }
 
-  200 * kept / (a.patches.size + b.patches.size)
+  share = 200 * kept / (a.patches.size + b.patches.size)
+  if share == 100 and a.text_checksum != b.text_checksum { 99 } else { share }
 }
 
 // Returns how many rows and columns each patch that's in both lists has moved by.
