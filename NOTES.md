@@ -49,7 +49,7 @@ Comparing and showing
 - Likeness is the share of two whole screens' small patches of characters that they have in common,
   in parts that moved together. Colors and position are ignored, so a recolored copy is "100% alike".
   One with new words is 99% at most, even if they only repeat the old ones. One that's listed for its
-  artwork can have any figure, however low.
+  artwork can have any figure, down to "<1% alike".
 - Reworkings come from the whole gallery, whatever the filter.
 - Artwork is the characters from ░ to ▀ (0xB0 to 0xDF), and not letters, ■ or colored spaces. Inside
   an area of one such character, its corners are where the color changes.

@@ -4,6 +4,7 @@ import extra/tui { Style }
 import ./app { App, Reworkings, Shelf, Viewer }
 import ./gallery { Gallery, Picture }
 import ./grid { Grid }
+import ./likeness { Percent }
 import ./painting
 import ./preview
 
@@ -70,8 +71,13 @@ fn reworkings_page(shown: Gallery, edit reworkings: Reworkings) {
 
   // The component keeps this page's scrolling apart from the page that it was opened from.
   ui.component("reworkings of {Int(reworkings.original)}", () => {
-    tiles(shown, edit reworkings.shelf, note: at => "{reworkings.likenesses[at]}% alike")
+    tiles(shown, edit reworkings.shelf, note: at => likeness_note(reworkings.likenesses[at]))
   })
+}
+
+// A logo can be a tiny part of a long screen, but it's never nothing.
+fn likeness_note(share: Percent) -> Text {
+  if share == 0 { "<1% alike" } else { "{share}% alike" }
 }
 
 fn notice(message: Str) {

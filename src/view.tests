@@ -238,6 +238,12 @@ test "a recolored copy comes before one with new words" {
   expect screen.count("100% alike") == 1 and screen.cut_text("% alike").0.ends_with("100")
 }
 
+test "a logo above a very long text isn't called 0% alike" {
+  numbers = List.filled_by(1000, at => "{(at + 1000).pow(5)} {(at + 2000).pow(5)} {at.pow(6)}")
+  var visit = Visit.of_bytes([("a", screens.file(logo)), ("b", screens.file(under_logo(numbers)))])
+  expect visit.press("r").contains("<1% alike")
+}
+
 test "the same plain box around other words isn't a reworking" {
   (a, b) = (screens.file(boxed(old_text, 72)), screens.file(boxed(new_text, 72)))
   var visit = Visit.of_bytes([("a.ans", a), ("b.ans", b)])
