@@ -1,6 +1,6 @@
 // Finds out whether two pictures have the same artwork, whatever words are around it.
 //
-// Artwork is known by its corners, which a logo has dozens of, a box four at most, and a ruled line
+// Artwork is known by its corners, which a logo has dozens of, a box just a few, and a ruled line
 // none. A corner's shape is where its own character appears around it, so words and colors make no
 // difference, and nor does a frame or a background of another character. The corners of artwork
 // that was kept have the same shapes, and have all moved by the same distance.
@@ -88,7 +88,7 @@ fn Spot.shape_by(self, is_same: fn(Cell) -> Bool) -> u32? {
     (is_same(@at(0, -1)) and is_same(@at(0, 1))) or (is_same(@at(-1, 0)) and is_same(@at(1, 0)))
   if is_straight or @ends_ruled_line() { return none }
   is_slanted = diagonals.any(((down, right)) => is_same(@at(down, right)))
-  if not is_slanted and not @joins_both_ways() { return none }
+  if not (is_slanted or @joins_both_ways() or @stroke_turns(is_same)) { return none }
 
   var shape = [u8(0); 3 * span]
   for row, cells in @rows {
@@ -104,6 +104,19 @@ fn Spot.shape_by(self, is_same: fn(Cell) -> Bool) -> u32? {
 fn Spot.joins_both_ways(self) -> Bool {
   [@at(0, -1), @at(0, 1)].any(cell => cp437.is_line_or_block(cell.code))
     and [@at(-1, 0), @at(1, 0)].any(cell => cp437.is_line_or_block(cell.code) and not is_flat(cell))
+}
+
+// Follows the stroke that ends here, to see whether it goes on up or down, as a ruled line doesn't.
+fn Spot.stroke_turns(self, is_same: fn(Cell) -> Bool) -> Bool {
+  if @at(0, 0).glyph() is '│' | '║' { return false }  // the side of a box
+  step = if is_same(@at(0, 1)) { 1 } else { -1 }
+  for distance in 0..=reach {
+    right = step * distance
+    if not is_same(@at(0, right)) { break }
+    if is_same(@at(-1, right)) or is_same(@at(1, right)) { return true }
+  }
+
+  false
 }
 
 fn Spot.ends_ruled_line(self) -> Bool {

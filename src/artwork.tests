@@ -20,11 +20,26 @@ test "the corners have to keep their arrangement" {
   expect not share_artwork(slabs(6), slabs(6)[..9] + [""] + slabs(6)[9..])
 }
 
-test "a box has four corners at most, and a ruled line has none" {
+test "a box has just a few corners, and a ruled line has none" {
   expect artwork_of(boxed(old_text, 72)).corners.size == 0
   expect artwork_of(boxed(["Hi"], 6)).corners.size == 4
   expect artwork_of(boxed(old_text, 72, each("█▀███▄█", "███████"))).corners.size == 4
+  expect artwork_of(boxed(old_text, 72, "▄▄▄█▀▀▀")).corners.size == 8
   expect artwork_of([each("══", "██", "▄▀", "─═", "▄ ").repeat(36)]).corners.size == 0
+}
+
+test "the end of a stroke is a corner, however far it sticks out" {
+  expect artwork_of(["██████████", "    ██", "    ██"]).corners.size == 4
+  expect artwork_of(["█████", "  █", "  █"]).corners.size == 3
+  drawn: List<Text> = [
+    "  ██    ██████████  ██  ██    ██    ██",
+    "████      ██  ██    ██████  ████████",
+    "  ████████████████████    ████    ██",
+    "  ██  ██        ██  ████    ██  ████",
+    "████████  ██  ██████████      ████  ████",
+  ]
+
+  expect share_artwork(drawn, drawn + [""] + old_text)
 }
 
 test "letters and signs aren't artwork" {
