@@ -40,7 +40,15 @@ fn random_logo(edit rng: random.Rng, style: Style) -> List<Text> {
     :colors_only => ["\x1b[34m██", "\x1b[33m██"]
   }
 
-  List.filled_by(5, _ => List.filled_by(20, _ => copy pieces[rng.below(pieces.size)]).join(""))
+  // Once in a while, a draw has fewer corners than README.md's limit, even with no words around it.
+  for _ in 0..5 {
+    logo =
+      List.filled_by(5, _ => List.filled_by(20, _ => copy pieces[rng.below(pieces.size)]).join(""))
+    bare = Artwork.new(screen_file.draw(screens.file(logo)))
+    if artwork.is_shared(bare, bare) { return logo }
+  }
+
+  panic("five logos in a row had too little artwork")
 }
 
 fn random_words(edit rng: random.Rng, width: Size) -> Text {
