@@ -47,13 +47,14 @@ Comparing and showing
 - A filter's word can be part of a longer one, but can't span a gap or two rows. Lettering that's
   built from blocks isn't read. A file's name includes its subfolders.
 - Likeness is the share of two whole screens' small patches of characters that they have in common,
-  in parts that moved together. Colors and position are ignored, so a recolored copy is "100% alike".
-  One with new words is 99% at most, even if they only repeat the old ones. One that's listed for its
-  artwork can have any figure, down to "<1% alike".
+  in parts that moved together. Colors and position are ignored, so a recolored copy is "100%
+  alike". One with new words is 99% at most, even if they only repeat the old ones. One that's
+  listed for its artwork can have any figure, down to "<1% alike".
 - Reworkings come from the whole gallery, whatever the filter.
-- Artwork is the characters from ░ to ▀ (0xB0 to 0xDF), and not letters, ■ or colored spaces. Inside
-  an area of one such character, its corners are where the color changes.
-- A corner is still in place if its character is laid out as before, for 12 columns on each side and
-  a row above and below. So a logo loses corners where new artwork of the same character comes that
-  near. Only a screen's first 16 corners of each shape count, and none at the end of eight ─ or ═.
+- Artwork is the characters from ░ to ▀ (0xB0 to 0xDF), and not letters, ■ or colored spaces.
+- A corner is a character where a stroke ends or turns. A loose speck or dash has none, and nor does
+  the end of a row of eight ─ or ═. Inside an area of one character, the colors make the corners.
+- A corner is still in place if it has moved with the others, and its character is laid out as
+  before for 12 columns on each side and a row above and below. So a logo loses corners where new
+  artwork of that character comes so near. Only a screen's first 16 corners of each shape count.
 - A preview shows about one screenful, from the first row that has anything on it.
