@@ -15,8 +15,14 @@ pub type Picture {
   pub readonly fingerprint: Fingerprint,
   pub readonly artwork: Artwork,
 } where names.size > 0
+  // A picture is previewed, searched and compared by its own grid and names.
+  claim @preview == preview.of(@grid)
+  claim @text == Searchable.new(@names, @grid)
+  claim @fingerprint == Fingerprint.new(@grid) and @artwork == Artwork.new(@grid)
 
 fn Picture.new(group: Group) -> Picture {
+  claim result.grid == group.grid and result.names == group.names
+
   Picture {
     grid: group.grid,
     names: group.names,
@@ -34,8 +40,27 @@ pub type PictureId = index of Gallery.pictures
 
 // `left_out` counts the files and subfolders that couldn't be read.
 pub type Gallery { pub readonly pictures: List<Picture>, pub readonly left_out: Size }
+  // No picture is shown twice.
+  claim every i in 0..@pictures.size {
+    every j in 0..i { @pictures[i].grid != @pictures[j].grid }
+  }
 
 pub fn Gallery.new(files: [DrawnFile], left_out: Size = 0) -> Gallery {
+  // No file goes missing, and none is listed under a picture that it doesn't draw.
+  claim every file in files {
+    any picture in result.pictures { picture.grid == file.grid and picture.names.has(file.name) }
+  }
+
+  claim every picture in result.pictures {
+    every name in picture.names {
+      any file in files { file.name == name and file.grid == picture.grid }
+    }
+  }
+
+  // The front page's counts leave nothing out, and have nothing twice.
+  claim result.pictures.sum(picture => picture.names.size) == files.size
+  claim result.left_out == left_out
+
   Gallery { pictures: cores.map(groups.group(files), group => Picture.new(group)), left_out }
 }
 

@@ -25,7 +25,10 @@ pub fn group(files: [DrawnFile]) -> List<Group> {
 
   claim every found in result { found.names.size > 0 }
 
-  files
-    .group_by(file => file.grid)
-    .map((grid, same) => Group { grid, names: same.map(file => file.name) })
+  // No file is listed twice.
+  claim result.sum(found => found.names.size) == files.size
+
+  by_grid = files.group_by(file => file.grid)
+  proof sum_by_groups(files, file => file.grid, by_grid, _ => 1)
+  by_grid.map((grid, same) => Group { grid, names: same.map(file => file.name) })
 }
