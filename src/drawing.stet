@@ -27,6 +27,11 @@ type Canvas {
   saved_cursor: Cursor = Cursor {},
   is_wrapping: Bool = true,
 }
+  claim @rows.is_valid()
+
+spec fn Canvas.at(self, row: Row, column: Size) -> Cell {
+  @rows.get(row)?.get(column) else grid.blank
+}
 
 pub fn draw(bytes: [u8], mode: Mode = Mode {}) -> Grid {
   claim terminates
@@ -70,6 +75,14 @@ fn Canvas.move_to(edit self, column: Int, row: Int) {
 
 // Unlike later terminals, ANSI.SYS wraps as soon as the last column is filled.
 fn Canvas.put(edit self, code: u8) {
+  // A character replaces whatever was under the cursor, and nothing else.
+  claim every y: Row {
+    every x: Size {
+      is_hit = y == old @cursor.row and x == old @cursor.column
+      @at(y, x) == if is_hit { (old @pen).cell(code) } else { (old self).at(y, x) }
+    }
+  }
+
   Cursor { column, row } = @cursor
   @fill(row, column, column + 1, @pen.cell(code))
   if @is_wrapping and column + 1 == @columns {
@@ -80,26 +93,79 @@ fn Canvas.put(edit self, code: u8) {
 }
 
 fn Canvas.fill(edit self, row: Row, start: Size, end: Size, cell: Cell) {
-  edit cells = @rows.get_or_insert(row, [])
+  claim identical(self, Canvas { ..old self, rows: @rows })
+  claim every y: Row {
+    every x: Size {
+      @at(y, x) == if y == row and start <= x < end { cell } else { (old self).at(y, x) }
+    }
+  }
+
+  fill_cells(edit @rows.get_or_insert(row, []), start, end, cell)
+}
+
+fn fill_cells(edit cells: List<Cell>, start: Size, end: Size, cell: Cell) {
+  claim every x: Size {
+    (cells.get(x) else grid.blank)
+      == if start <= x < end { cell } else { (old cells).get(x) else grid.blank }
+  }
+
   cells.grow_to(end, grid.blank)
   for column in start..end { cells[column] = cell }
 }
 
+// `offset` is how far a cell is past the cursor, in reading order.
+spec fn is_within(extent: Extent, offset: Int) -> Bool {
+  match extent {
+    :from_cursor => offset >= 0
+    :to_cursor => offset <= 0
+    :whole => true
+  }
+}
+
 // Erasing leaves the pen's background.
 fn Canvas.erase_line(edit self, extent: Extent) {
+  // No character is left in the part that's erased, and the rest is untouched.
+  claim every y: Row {
+    every x in 0..@columns {
+      if y == @cursor.row and is_within(extent, x - @cursor.column) {
+        @at(y, x).code == cp437.space
+      } else {
+        @at(y, x) == (old self).at(y, x)
+      }
+    }
+  }
+
   start = if extent is :from_cursor { @cursor.column } else { 0 }
   end = if extent is :to_cursor { @cursor.column + 1 } else { @columns }
   @fill(@cursor.row, start, end, @pen.cell(cp437.space))
 }
 
 fn Canvas.erase_screen(edit self, extent: Extent) {
+  claim every y: Row {
+    every x in 0..@columns {
+      if is_within(extent, if y == @cursor.row { x - @cursor.column } else { y - @cursor.row }) {
+        @at(y, x).code == cp437.space
+      } else {
+        @at(y, x) == (old self).at(y, x)
+      }
+    }
+  }
+
   if extent is :whole { @move_to(0, 0) }
   row = @cursor.row
   if extent is :to_cursor {
     @rows.remove_range(0, row)
+    prove every y: Row {
+      @rows.get(y) == if y < row { none } else { (old @rows).get(y) }
+    }
+
     @paint_rows(0, row)
   } else {
     if row < grid.max_row { _ = @rows.split_off(row + 1) }
+    prove every y: Row {
+      @rows.get(y) == if y > row { none } else { (old @rows).get(y) }
+    }
+
     @paint_rows(row + 1, screen_rows)
   }
 
@@ -108,6 +174,13 @@ fn Canvas.erase_screen(edit self, extent: Extent) {
 
 // The page has no bottom, so only its first screenful takes the pen's background.
 fn Canvas.paint_rows(edit self, start: Size, end: Size) {
+  claim identical(self, Canvas { ..old self, rows: @rows })
+  claim every y: Row {
+    every x: Size {
+      @at(y, x) == (old self).at(y, x) or (start <= y < end and @at(y, x).code == cp437.space)
+    }
+  }
+
   erased = @pen.cell(cp437.space)
   if erased == grid.blank { return }
   for row in start..min(end, screen_rows) { @fill(row, 0, @columns, erased) }

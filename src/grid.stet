@@ -12,6 +12,8 @@ pub const gray: Color = 7
 
 // One character of code page 437, and its colors.
 pub type Cell { pub readonly code: u8, pub readonly color: Color, pub readonly background: Color }
+  // No picture holds writing that has its background's color.
+  claim if @color == @background { @code is cp437.space | cp437.full_block }
 
 pub const blank = Cell { code: cp437.space, color: black, background: black }
 
@@ -57,10 +59,57 @@ pub fn Line.text(self) -> Text {
 // cursor down by thousands of them.
 pub type Grid { pub readonly lines: List<Line> }
   claim every line in @lines { line.cells.last() is some(cell) and cell != blank }
+  claim every i in 0..@lines.size {
+    every j in 0..i { @lines[j].row < @lines[i].row }
+  }
+
+// What the picture shows at a place.
+pub spec fn Grid.at(self, row: Int, column: Int) -> Cell { cell_in(@lines, row, column) }
+
+spec fn cell_in(lines: [Line], row: Int, column: Int) -> Cell {
+  lines.first_where(line => line.row == row)?.cells.get(column) else blank
+}
+
+// `==` on grids, by which files are grouped, overlooks nothing but how they were drawn.
+pub proof fn equal_if_they_look_the_same(a: Grid, b: Grid) {
+  require every row: Row {
+    every column: Size { a.at(row, column) == b.at(row, column) }
+  }
+
+  claim a == b
+}
 
 pub fn Grid.new(rows: SortedMap<Row, List<Cell>>) -> Grid {
+  proved require rows.is_valid()
+  claim every row: Row {
+    every column: Size {
+      result.at(row, column) == (rows.get(row)?.get(column) else blank)
+    }
+  }
+
   var lines = List<Line>()
-  for (row, cells) in rows.pairs() {
+  proof rows.is_ascending_when_valid()
+  spec all = rows.entries()
+  for at, entry in rows.iter() {
+    invariant _rest.is_valid() and not _rest.is_reversed()
+    invariant at <= all.size and identical(_rest.entries(), all[at..])
+    invariant every i in 0..lines.size {
+      every j in 0..i { lines[j].row < lines[i].row }
+    }
+
+    invariant every line in lines {
+      every i in at..all.size { line.row < all[i].key }
+    }
+
+    invariant every i in 0..at {
+      every column: Size {
+        cell_in(lines, all[i].key, column) == (all[i].value.get(column) else blank)
+      }
+    }
+
+    invariant every line in lines { rows.has(line.row) }
+
+    (row, cells) = (entry.key, entry.value)
     last = cells.find_last_where(cell => cell != blank) else continue
     lines.push(Line { row, cells: copy cells[..last + 1] })
   }
@@ -76,6 +125,8 @@ pub fn Grid.height(self) -> Size {
 
 // Returns a row's cells, up to the last one that isn't blank.
 pub fn Grid.cells(self, row: Int) -> [Cell] {
+  claim every column: Int { (result.get(column) else blank) == @at(row, column) }
+
   at = @lines.partition_point(line => line.row < row)
   if @lines.get(at) is some(line) and line.row == row { line.cells } else { [] }
 }
