@@ -50,6 +50,8 @@ pub type Row = Int where 0 <= it <= max_row
 pub data Line { row: Row, cells: List<Cell> }
 
 pub fn Line.text(self) -> Text {
+  claim utf8_chars(result) == @cells.map(cell => Int(cell.glyph()))
+
   var text = ""
   for cell in @cells { text.push_char(cell.glyph()) }
   text

@@ -1,4 +1,6 @@
 // Decides which pictures a visitor's filter lets through.
+part proofs/search
+
 import text_search
 import ./grid { Grid }
 
@@ -16,12 +18,53 @@ pub fn Scope.next(self) -> Scope { Scope.all[(Int(self) + 1) % Scope.all.size] }
 pub type Searchable { names: Text, picture: Text }
 
 pub fn Searchable.new(names: [Text], drawn: Grid) -> Searchable {
-  Searchable { names: text_search.fold(names.join("\n")), picture: text_search.fold(drawn.text()) }
+  claim every word: List<u8> {
+    if is_word(word) {
+      result.names.bytes.contains(word) == any name in names { has_word(name, word) }
+    }
+  }
+
+  claim every word: List<u8> {
+    if is_word(word) {
+      result.picture.bytes.contains(word) == any line in drawn.lines { has_word(line.text(), word) }
+    }
+  }
+
+  rows = drawn.lines.map(line => line.text())
+  Searchable { names: folded_lines(names), picture: folded_lines(rows) }
+}
+
+fn folded_lines(lines: [Text]) -> Text {
+  claim every word: List<u8> {
+    if is_word(word) {
+      result.bytes.contains(word) == any line in lines { has_word(line, word) }
+    }
+  }
+
+  var text = ""
+  for at, line in lines {
+    invariant every word: List<u8> {
+      if is_word(word) {
+        text.bytes.contains(word) == any done in lines[..at] { has_word(done, word) }
+      }
+    }
+
+    folded = text_search.fold(line)
+    proof no_word_spans_lines(text.bytes, folded.bytes)
+    text.push('\n')
+    text.add(folded)
+  }
+
+  text
 }
 
 pub type Query { words: List<Text>, scope: Scope }
+  claim every word in @words { is_word(word.bytes) }
 
 pub fn Query.new(typed: Str, scope: Scope) -> Query {
+  claim result.scope == scope
+  claim result.words.map(word => word.bytes) == text_search.fold(typed).word_list()
+
   folded = text_search.fold(typed)
   Query { words: folded.words().map(word => copy word), scope }
 }
@@ -33,3 +76,23 @@ pub fn Query.matches(self, text: Searchable) -> Bool {
     is_in_names or (@scope.has_picture and text.picture.contains(word))
   })
 }
+
+// A picture matches exactly when each word that was typed is in one of its names, or in one row of
+// its finished grid, as far as the scope allows.
+pub proof fn matches_what_is_seen(typed: Str, scope: Scope, names: [Text], drawn: Grid) {
+  claim Query.new(typed, scope).matches(Searchable.new(names, drawn))
+    == every word in text_search.fold(typed).word_list() {
+      (scope is not :words and any name in names { has_word(name, word) })
+        or (scope is not :names and any line in drawn.lines { has_word(line.text(), word) })
+    }
+
+  (query, text) = (Query.new(typed, scope), Searchable.new(names, drawn))
+  words = text_search.fold(typed).word_list()
+  prove query.words.size == words.size
+  prove every at in 0..words.size { words[at] == query.words[at].bytes }
+}
+
+spec fn is_word(word: [u8]) -> Bool { word.size > 0 and not word.has('\n') }
+
+// Only claims call this.
+fn has_word(text: Str, word: [u8]) -> Bool { text_search.fold(text).bytes.contains(word) }
