@@ -7,6 +7,7 @@
 import xxh
 import ./cp437
 import ./grid { Cell, Grid }
+import ./marks { Mark }
 
 // A patch is this wide, and two rows tall.
 const patch_width = 6
@@ -16,14 +17,13 @@ const min_patches_together = 16
 
 pub type Percent = Int where 0 <= it <= 100
 
-data Patch { hash: u32, row: i32, column: i16 }
-
-// Each different patch of a picture, where it first appears. They're sorted by their hashes.
+// Each different patch of a picture, where it first appears. They're sorted by their shapes.
 // Words that repeat others bring no new patch, so only `text_checksum` shows them.
-pub type Fingerprint { patches: List<Patch>, text_checksum: u32 }
+pub type Fingerprint { patches: List<Mark>, text_checksum: u32 }
+  claim marks.are_distinct(@patches)
 
 pub fn Fingerprint.new(drawn: Grid) -> Fingerprint {
-  var patches = List<Patch>()
+  var patches = List<Mark>()
   for line in drawn.lines {
     add_patches(edit patches, line.row, drawn.cells(line.row - 1), line.cells)
     if drawn.cells(line.row + 1).is_empty() {
@@ -31,8 +31,8 @@ pub fn Fingerprint.new(drawn: Grid) -> Fingerprint {
     }
   }
 
-  patches.sort_by_int(patch => Int(patch.hash))
-  patches.dedup_by(patch => patch.hash)
+  patches.sort_by_int(patch => Int(patch.shape))
+  patches.dedup_by(patch => patch.shape)
   Fingerprint { patches: copy patches[..], text_checksum: text_checksum(drawn) }
 }
 
@@ -51,7 +51,7 @@ fn text_checksum(drawn: Grid) -> u32 {
 }
 
 // Patches may hang over the edges, so that a picture has the same ones wherever it's placed.
-fn add_patches(edit patches: List<Patch>, lower_row: Size, upper: [Cell], lower: [Cell]) {
+fn add_patches(edit patches: List<Mark>, lower_row: Size, upper: [Cell], lower: [Cell]) {
   for column in 1 - patch_width..max(upper.size, lower.size) {
     var cells = [grid.blank; 2 * patch_width]
     for at in 0..patch_width {
@@ -60,7 +60,7 @@ fn add_patches(edit patches: List<Patch>, lower_row: Size, upper: [Cell], lower:
     }
 
     hash = hash_of(cells) else continue
-    patches.push(Patch { hash, row: i32(lower_row - 1), column: i16(column) })
+    patches.push(Mark { shape: hash, row: i32(lower_row - 1), column: i16(column) })
   }
 }
 
@@ -85,31 +85,40 @@ fn hash_of(cells: [Cell; 2 * patch_width]) -> u32? {
 
 // Returns the share of the two pictures' patches that they have in common.
 pub fn between(a: Fingerprint, b: Fingerprint) -> Percent {
-  if a.patches.is_empty() or b.patches.is_empty() { return 0 }
-  var moves = shared_patch_moves(a.patches, b.patches)
-  moves.sort()
-  enough = min(min_patches_together, min(a.patches.size, b.patches.size))
-  var kept = 0
-  for together in moves.chunks_by(move => move) {
-    if together.size >= enough { kept += together.size }
-  }
+  claim result == plain_likeness(a, b)
 
+  if a.patches.is_empty() or b.patches.is_empty() { return 0 }
+  enough = min(min_patches_together, min(a.patches.size, b.patches.size))
+  kept = marks.count_kept(a.patches, b.patches, enough)
+  proof marks.no_mark_is_kept_twice(a.patches, b.patches, enough)
   share = 200 * kept / (a.patches.size + b.patches.size)
   if share == 100 and a.text_checksum != b.text_checksum { 99 } else { share }
 }
 
-// Returns how many rows and columns each patch that's in both lists has moved by.
-fn shared_patch_moves(a: [Patch], b: [Patch]) -> List<(Int, Int)> {
-  var moves = List<(Int, Int)>(), in_a = 0, in_b = 0
-  while in_a < a.size and in_b < b.size {
-    (first, second) = (a[in_a], b[in_b])
-    if first.hash == second.hash {
-      moves.push((Int(second.row) - first.row, Int(second.column) - first.column))
-    }
+// The same with no sorting or merging. It spells out the limit, so that a change to that shows.
+pub spec fn plain_likeness(a: Fingerprint, b: Fingerprint) -> Int {
+  (mine, theirs) = (a.patches.size, b.patches.size)
+  kept = marks.plain_count_kept(a.patches, b.patches, min(16, min(mine, theirs)))
+  most = if a.text_checksum == b.text_checksum { 100 } else { 99 }
+  if mine + theirs == 0 { 0 } else { min(100 * (kept + kept) / (mine + theirs), most) }
+}
 
-    if first.hash <= second.hash { in_a += 1 }
-    if second.hash <= first.hash { in_b += 1 }
-  }
+pub proof fn is_the_same_both_ways(a: Fingerprint, b: Fingerprint) {
+  claim plain_likeness(a, b) == plain_likeness(b, a)
 
-  moves
+  marks.is_the_same_both_ways(a.patches, b.patches, min(16, min(a.patches.size, b.patches.size)))
+}
+
+// That a recolored or moved copy has such a fingerprint is only tested.
+pub proof fn the_same_patches_are_fully_alike(
+  a: Fingerprint,
+  b: Fingerprint,
+  down: Int,
+  right: Int,
+) {
+  require a.patches.size > 0, marks.is_moved_copy(a.patches, b.patches, down, right)
+  require a.text_checksum == b.text_checksum
+  claim plain_likeness(a, b) == 100
+
+  marks.a_moved_copy_keeps_all(a.patches, b.patches, down, right, min(16, a.patches.size))
 }

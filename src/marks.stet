@@ -1,0 +1,143 @@
+// Counts the marks that two pictures have in common, in parts that moved together.
+part proofs/marks
+
+// Something to recognize in a picture, such as a patch or a corner, and where it is.
+pub data Mark { shape: u32, row: i32, column: i16 }
+
+// Rows are so far apart in this number that two places' difference stands for just one move.
+const row_step = 1 << 17
+
+fn Mark.place(self) -> Int { Int(@row) * row_step + @column }
+
+pub spec fn are_sorted(marks: [Mark]) -> Bool {
+  every i in 0..marks.size {
+    every j in 0..i { marks[j].shape <= marks[i].shape }
+  }
+}
+
+// They're sorted, and no two have one shape.
+pub spec fn are_distinct(marks: [Mark]) -> Bool {
+  every i in 0..marks.size {
+    every j in 0..i { marks[j].shape < marks[i].shape }
+  }
+}
+
+pub spec fn has_moved(from: Mark, to: Mark, down: Int, right: Int) -> Bool {
+  to.shape == from.shape and to.row - from.row == down and to.column - from.column == right
+}
+
+// How many marks of `a` are found in `b` at this distance.
+pub spec fn moved_by(a: [Mark], b: [Mark], down: Int, right: Int) -> Int {
+  a.sum(from => b.count(to => has_moved(from, to, down, right)))
+}
+
+// Whether these two have one shape, and `enough` marks have made the same move.
+pub spec fn is_kept(a: [Mark], b: [Mark], enough: Int, from: Mark, to: Mark) -> Bool {
+  from.shape == to.shape and moved_by(a, b, to.row - from.row, to.column - from.column) >= enough
+}
+
+pub spec fn plain_count_kept(a: [Mark], b: [Mark], enough: Int) -> Int {
+  a.sum(from => b.count(to => is_kept(a, b, enough, from, to)))
+}
+
+// Counts the pairs of marks that have one shape, leaving out moves that fewer than `enough` made.
+pub fn count_kept(a: [Mark], b: [Mark], enough: Size) -> Size {
+  proved require are_sorted(a) and are_sorted(b)
+  claim result == plain_count_kept(a, b, enough)
+
+  found = moves(a, b)
+  proof kept_moves_are_kept_pairs(a, b, enough)
+  count_repeated(found, enough)
+}
+
+// Returns the distance from each mark of `a` to each mark of `b` that has its shape.
+fn moves(a: [Mark], b: [Mark]) -> List<Int> {
+  proved require are_sorted(a) and are_sorted(b)
+  claim result == all_moves(a, b)
+
+  var found = List<Int>(), start = 0
+  for at, from in a {
+    invariant found == all_moves(a[..at], b)
+    invariant 0 <= start <= b.size
+    invariant at == a.size or every i in 0..start { b[i].shape < a[at].shape }
+
+    while start < b.size and b[start].shape < from.shape {
+      invariant 0 <= start <= b.size
+      invariant every i in 0..start { b[i].shape < from.shape }
+
+      start += 1
+    }
+
+    spec before = found
+    var end = start
+    prove moves_from(from, b[..start]) == []
+    while end < b.size and b[end].shape == from.shape {
+      invariant start <= end <= b.size
+      invariant found == before + moves_from(from, b[..end])
+
+      found.push(b[end].place() - from.place())
+      end += 1
+    }
+
+    prove every i in end..b.size { b[i].shape > from.shape }
+    proof no_more_moves(from, b, end)
+  }
+
+  found
+}
+
+// Counts the items that the list has at least `enough` times.
+fn count_repeated(take items: List<Int>, enough: Size) -> Size {
+  claim result == (old items).count(item => (old items).count_of(item) >= enough)
+
+  items.sort_by_int(item => item)
+  proof runs_are_repeats(items, enough)
+  proof repeats_ignore_order(items, old items, enough)
+  items.chunks_by(item => item).sum(run => if run.size >= enough { run.size } else { 0 })
+}
+
+pub proof fn is_the_same_both_ways(a: [Mark], b: [Mark], enough: Int) {
+  claim plain_count_kept(a, b, enough) == plain_count_kept(b, a, enough)
+
+  prove every from in a {
+    every to in b {
+      is_kept(a, b, enough, from, to) == is_kept(b, a, enough, to, from)
+    }
+  } by {
+    moves_turn_round(a, b, to.row - from.row, to.column - from.column)
+  }
+
+  pairs_turn_round(
+    a,
+    b,
+    (from, to) => is_kept(a, b, enough, from, to),
+    (to, from) => is_kept(b, a, enough, to, from),
+  )
+}
+
+// Whether `b` is all of `a` and no more, moved by this distance.
+pub spec fn is_moved_copy(a: [Mark], b: [Mark], down: Int, right: Int) -> Bool {
+  a.size == b.size and every i in 0..a.size { has_moved(a[i], b[i], down, right) }
+}
+
+pub proof fn a_moved_copy_keeps_all(a: [Mark], b: [Mark], down: Int, right: Int, enough: Int) {
+  require is_moved_copy(a, b, down, right), enough <= a.size
+  claim plain_count_kept(a, b, enough) >= a.size
+
+  each_has_a_pair(a, b, (from, to) => has_moved(from, to, down, right))
+  each_has_a_pair(a, b, (from, to) => is_kept(a, b, enough, from, to))
+}
+
+pub proof fn no_mark_is_kept_twice(a: [Mark], b: [Mark], enough: Int) {
+  require are_distinct(a), are_distinct(b)
+  claim 0 <= plain_count_kept(a, b, enough) <= min(a.size, b.size)
+
+  is_the_same_both_ways(a, b, enough)
+  prove every to in b { a.count(from => is_kept(b, a, enough, to, from)) <= 1 } by {
+    has_one_pair_at_most(to, a, from => is_kept(b, a, enough, to, from))
+  }
+
+  prove every from in a { b.count(to => is_kept(a, b, enough, from, to)) <= 1 } by {
+    has_one_pair_at_most(from, b, to => is_kept(a, b, enough, from, to))
+  }
+}
