@@ -7,6 +7,7 @@
 import xxh
 import ./cp437
 import ./grid { Cell, Grid }
+import ./marks { Mark }
 
 // This many corners have to move together. README.md gives this limit to visitors.
 const min_corners = 24
@@ -22,16 +23,12 @@ const max_repeats = 16
 // A straight line of this length belongs to a box or a rule, and not to lettering.
 const ruled_length = 8
 
-data Corner { shape: u32, row: i32, column: i16 }
-
-// Rows are so far apart in this number that two places' difference stands for just one move.
-fn Corner.place(self) -> Int { Int(@row) * 65_536 + @column }
-
 // A picture's corners, sorted by their shapes.
-pub type Artwork { corners: List<Corner> }
+pub type Artwork { corners: List<Mark> }
+  claim marks.are_sorted(@corners)
 
 pub fn Artwork.new(drawn: Grid) -> Artwork {
-  var corners = List<Corner>()
+  var corners = List<Mark>()
   width = drawn.width()
   for line in drawn.lines {
     above = padded(drawn.cells(line.row - 1), width)
@@ -42,17 +39,30 @@ pub fn Artwork.new(drawn: Grid) -> Artwork {
       end = column + span
       spot = Spot { rows: [above[column..end], level[column..end], below[column..end]] }
       shape = spot.corner_shape() else continue
-      corners.push(Corner { shape, row: i32(line.row), column: i16(column) })
+      corners.push(Mark { shape, row: i32(line.row), column: i16(column) })
     }
   }
 
   corners.sort_by_int(corner => Int(corner.shape))
-  var kept = List<Corner>()
-  for alike in corners.chunks_by(corner => corner.shape) {
-    kept.extend(alike.first_items(max_repeats))
+  Artwork { corners: with_few_repeats(corners) }
+}
+
+// Keeps the first `max_repeats` corners of each shape.
+fn with_few_repeats(corners: [Mark]) -> List<Mark> {
+  proved require marks.are_sorted(corners)
+  claim marks.are_sorted(result)
+
+  var kept = List<Mark>()
+  for at, corner in corners {
+    invariant marks.are_sorted(kept)
+    invariant every done in kept {
+      every i in at..corners.size { done.shape <= corners[i].shape }
+    }
+
+    if corners.get(at - max_repeats)?.shape != corner.shape { kept.push(corner) }
   }
 
-  Artwork { corners: copy kept[..] }
+  copy kept[..]
 }
 
 // Returns the row with `reach` blanks beyond each edge of the picture.
@@ -127,21 +137,23 @@ fn Spot.ends_ruled_line(self) -> Bool {
 fn is_flat(cell: Cell) -> Bool { cell.glyph() is '─' | '═' }
 
 pub fn is_shared(a: Artwork, b: Artwork) -> Bool {
-  var moves = corner_moves(a.corners, b.corners)
-  moves.sort_by_int(move => move)
-  moves.chunks_by(move => move).any(together => together.size >= min_corners)
+  claim result == keeps_enough_corners(a, b)
+
+  proof marks.some_pair_is_kept(a.corners, b.corners, min_corners)
+  marks.count_kept(a.corners, b.corners, min_corners) > 0
 }
 
-// Returns the distance from each corner of `a` to each corner of `b` that has its shape.
-fn corner_moves(a: [Corner], b: [Corner]) -> List<Int> {
-  var moves = List<Int>(), start = 0
-  for first in a {
-    while start < b.size and b[start].shape < first.shape { start += 1 }
-    for second in b[start..] {
-      if second.shape != first.shape { break }
-      moves.push(second.place() - first.place())
-    }
+// README.md's rule: some move takes 24 corners of one picture onto corners of the other.
+pub spec fn keeps_enough_corners(a: Artwork, b: Artwork) -> Bool {
+  any from in a.corners {
+    any to in b.corners { marks.is_kept(a.corners, b.corners, 24, from, to) }
   }
+}
 
-  moves
+pub proof fn is_the_same_both_ways(a: Artwork, b: Artwork) {
+  claim keeps_enough_corners(a, b) == keeps_enough_corners(b, a)
+
+  marks.some_pair_is_kept(a.corners, b.corners, 24)
+  marks.some_pair_is_kept(b.corners, a.corners, 24)
+  marks.is_the_same_both_ways(a.corners, b.corners, 24)
 }

@@ -71,3 +71,10 @@ test "a logo in many colors is known in one" {
   striped = logo.map(row => row.replace("██", "\x1b[33m█\x1b[36m█"))
   expect share_artwork(striped, logo)
 }
+
+test "only the first 16 corners of each shape count" {
+  count = each(15, 16, 17, 40)
+  slab: List<Text> = ["███", "███", ""]
+  corners = artwork_of(List.filled(count, slab).flat_map(rows => copy rows)).corners
+  expect corners.size == 4 * min(count, 16) and corners.all(corner => corner.row < 3 * 16)
+}

@@ -85,24 +85,34 @@ const min_likeness = 33
 
 pub data Reworking { picture: PictureId, likeness: Percent }
 
+// README.md's rule. It uses neither the code that measures nor that code's limits.
 spec fn is_reworking(a: Picture, b: Picture) -> Bool {
-  likeness.between(a.fingerprint, b.fingerprint) >= min_likeness
-    or artwork.is_shared(a.artwork, b.artwork)
+  likeness.plain_likeness(a.fingerprint, b.fingerprint) >= 33
+    or artwork.keeps_enough_corners(a.artwork, b.artwork)
 }
 
 // Returns the pictures that appear to be reworkings of this one, with the most alike first.
 pub fn Gallery.reworkings(self, original: PictureId) -> List<Reworking> {
   require Int(original) < @pictures.size
   claim every found in result {
-    found.picture != original and is_reworking(@pictures[original], @pictures[found.picture])
+    Int(found.picture) < @pictures.size
+      and found.picture != original
+      and is_reworking(@pictures[original], @pictures[found.picture])
   }
 
   claim every found in result {
-    found.likeness
-      == likeness.between(@pictures[original].fingerprint, @pictures[found.picture].fingerprint)
+    found.likeness == likeness.plain_likeness(
+      @pictures[original].fingerprint,
+      @pictures[found.picture].fingerprint,
+    )
   }
 
   claim every at in 1..result.size { result[at - 1].likeness >= result[at].likeness }
+
+  // None is listed twice.
+  claim every i in 0..result.size {
+    every j in 0..i { result[i].picture != result[j].picture }
+  }
 
   // None that's alike enough, or that keeps the artwork, is left out.
   claim every at in 0..@pictures.size {
@@ -114,6 +124,12 @@ pub fn Gallery.reworkings(self, original: PictureId) -> List<Reworking> {
   chosen = @pictures[original]
   var reworkings = List<Reworking>()
   for id: PictureId, picture in @pictures {
+    invariant every at in 0..Int(id) {
+      at == Int(original)
+        or not is_reworking(chosen, @pictures[at])
+        or any found in reworkings { Int(found.picture) == at }
+    }
+
     if id == original { continue }
     share = likeness.between(chosen.fingerprint, picture.fingerprint)
     if share >= min_likeness or artwork.is_shared(chosen.artwork, picture.artwork) {
@@ -122,4 +138,21 @@ pub fn Gallery.reworkings(self, original: PictureId) -> List<Reworking> {
   }
 
   reworkings.sorted_by(found => -found.likeness)
+}
+
+// If one picture is listed as a reworking of another, the other is listed for it too, with the same
+// likeness.
+pub proof fn reworkings_are_mutual(shown: Gallery, a: PictureId, b: PictureId) {
+  require Int(a) < shown.pictures.size and Int(b) < shown.pictures.size
+  claim if shown.reworkings(a) returns of_a and shown.reworkings(b) returns of_b {
+    every found in of_a {
+      if found.picture == b {
+        any back in of_b { back.picture == a and back.likeness == found.likeness }
+      }
+    }
+  }
+
+  (first, second) = (shown.pictures[a], shown.pictures[b])
+  likeness.is_the_same_both_ways(first.fingerprint, second.fingerprint)
+  artwork.is_the_same_both_ways(first.artwork, second.artwork)
 }

@@ -55,35 +55,41 @@ fn moves(a: [Mark], b: [Mark]) -> List<Int> {
   proved require are_sorted(a) and are_sorted(b)
   claim result == all_moves(a, b)
 
-  var found = List<Int>(), start = 0
-  for at, from in a {
-    invariant found == all_moves(a[..at], b)
-    invariant 0 <= start <= b.size
-    invariant at == a.size or every i in 0..start { b[i].shape < a[at].shape }
+  var found = List<Int>(), in_a = 0, in_b = 0
+  while in_a < a.size and in_b < b.size {
+    invariant 0 <= in_a <= a.size and 0 <= in_b <= b.size
+    invariant found == all_moves(a[..in_a], b)
+    invariant in_a == a.size or every i in 0..in_b { b[i].shape < a[in_a].shape }
 
-    while start < b.size and b[start].shape < from.shape {
-      invariant 0 <= start <= b.size
-      invariant every i in 0..start { b[i].shape < from.shape }
-
-      start += 1
-    }
-
-    spec before = found
-    var end = start
-    prove moves_from(from, b[..start]) == []
-    while end < b.size and b[end].shape == from.shape {
-      invariant start <= end <= b.size
-      invariant found == before + moves_from(from, b[..end])
-
-      found.push(b[end].place() - from.place())
-      end += 1
-    }
-
-    prove every i in end..b.size { b[i].shape > from.shape }
-    proof no_more_moves(from, b, end)
+    (from, to) = (a[in_a], b[in_b])
+    if from.shape == to.shape { add_moves(edit found, from, b, in_b) }
+    prove if from.shape < to.shape { moves_from(from, b) == [] }
+    if from.shape <= to.shape { in_a += 1 }
+    if to.shape < from.shape { in_b += 1 }
   }
 
+  prove every i in in_a..a.size { moves_from(a[i], b) == [] }
+  prove every i in in_a..a.size + 1 { all_moves(a[..i], b) == found }
   found
+}
+
+// `start` is where the marks of this one's shape begin.
+fn add_moves(edit found: List<Int>, from: Mark, b: [Mark], start: Size) {
+  proved require are_sorted(b) and start < b.size and b[start].shape == from.shape
+  proved require every i in 0..start { b[i].shape < from.shape }
+  claim found == old found + moves_from(from, b)
+
+  var end = start
+  prove moves_from(from, b[..start]) == []
+  while end < b.size and b[end].shape == from.shape {
+    invariant start <= end <= b.size
+    invariant found == old found + moves_from(from, b[..end])
+
+    found.push(b[end].place() - from.place())
+    end += 1
+  }
+
+  proof no_more_moves(from, b, end)
 }
 
 // Counts the items that the list has at least `enough` times.
@@ -140,4 +146,12 @@ pub proof fn no_mark_is_kept_twice(a: [Mark], b: [Mark], enough: Int) {
   prove every from in a { b.count(to => is_kept(a, b, enough, from, to)) <= 1 } by {
     has_one_pair_at_most(from, b, to => is_kept(a, b, enough, from, to))
   }
+}
+
+pub proof fn some_pair_is_kept(a: [Mark], b: [Mark], enough: Int) {
+  claim (plain_count_kept(a, b, enough) > 0) == any from in a {
+    any to in b { is_kept(a, b, enough, from, to) }
+  }
+
+  some_pair_passes(a, b, (from, to) => is_kept(a, b, enough, from, to))
 }

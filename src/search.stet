@@ -55,7 +55,7 @@ fn folded_lines(lines: [Text]) -> Text {
     text.add(folded)
   }
 
-  text
+  copy text[..]  // without its spare room
 }
 
 pub type Query { words: List<Text>, scope: Scope }

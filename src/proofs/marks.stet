@@ -152,3 +152,9 @@ proof fn has_one_pair_at_most(from: Mark, b: [Mark], f: fn(Mark) -> Bool) {
 
   claim b.count(f) <= 1
 }
+
+proof fn some_pair_passes(a: [Mark], b: [Mark], f: fn(Mark, Mark) -> Bool) {
+  claim (a.sum(from => b.count(to => f(from, to))) > 0) == any from in a {
+    any to in b { f(from, to) }
+  }
+}
