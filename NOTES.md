@@ -47,9 +47,13 @@ Comparing and showing
 - A filter's word can be part of a longer one, but can't span a gap or two rows. Lettering that's
   built from blocks isn't read. A file's name includes its subfolders.
 - Likeness is the share of two whole screens' small patches of characters that they have in common,
-  in parts that moved together. Colors and position are ignored, so a recolored copy is "100%
-  alike". One with new words is 99% at most, even if they only repeat the old ones. One that's
-  listed for its artwork can have any figure, down to "<1% alike".
+  in parts that moved together. A part needs 16 patches, which a word of three letters has, or else
+  all of the smaller screen's.
+- Colors and position are ignored, so a recolored copy is "100% alike". But in an area of only █ or
+  only spaces, the colors make the shapes. So a copy that has new stripes in a slab, or is put on a
+  colored screen, shows less: about 98% for a page of text, and 53% for one letter.
+- A copy with new words is 99% at most, even if they only repeat the old ones. One that's listed for
+  its artwork can have any figure, down to "<1% alike".
 - Reworkings come from the whole gallery, whatever the filter.
 - Artwork is the characters from ░ to ▀ (0xB0 to 0xDF), and not letters, ■ or colored spaces.
 - A corner is a character where a stroke ends or turns. A loose speck or dash has none, and nor does

@@ -1,6 +1,6 @@
 import random
 import ./screen_file
-import ./screens
+import ./screens { Stroke }
 
 test "any files can be hung, found by name and compared" (sources: List<List<u8>>) {
   files = List.filled_by(sources.size, at => DrawnFile {
@@ -119,4 +119,52 @@ test "reworkings are mutual, and no picture is its own" (seed: u64) {
   for at, others in listed {
     expect others.all(other => other != at and listed[other].has(at))
   }
+}
+
+// Returns the figure that each of two files is listed with for the other.
+fn listed_likeness(a: List<u8>, b: List<u8>) -> List<Percent> {
+  shown = gallery_of([a, b])
+  shown.matching(Query.new("", :names))
+    .flat_map(id => shown.reworkings(id).map(found => found.likeness))
+}
+
+const glyph_sets = ["ab", "█", " ", "█ ", "░▒▓█▄▀ ", "╔═╗║╚╝", "Welcome█▄ "]
+
+test "a copy that's moved, with one color swapped for another, is 100% alike" (seed: u64) {
+  var rng = random.new(seed), colors: List<Int> = [1, 2, 3, 4, 5, 6, 7]
+  original = screens.random_strokes(edit rng, each(glyph_sets), has_backgrounds: true)
+  rng.shuffle(edit colors)
+  colors.insert(0, 0)
+  recolored = original.map(stroke => Stroke {
+    ..stroke,
+    color: colors[stroke.color],
+    background: colors[stroke.background],
+  })
+
+  moved = screens.painted(recolored, down: 1 + rng.below(900), right: rng.below(30))
+  expect listed_likeness(screens.painted(original), moved) == [100, 100]
+}
+
+test "a copy with a new color for every character is 100% alike, if it has no solid areas" (
+  seed: u64,
+) {
+  var rng = random.new(seed)
+  original = screens.random_strokes(edit rng, each("ab", "░▒▓▄▀", "╔═╗║╚╝"), has_backgrounds: true)
+  recolored = original.map(stroke => {
+    color = rng.below(8)
+    Stroke { ..stroke, color, background: (color + 1 + rng.below(7)) % 8 }
+  })
+
+  expect listed_likeness(screens.painted(original), screens.painted(recolored, down: 1))
+    == [100, 100]
+}
+
+// The background's edges are new shapes, so the figure is below 100%.
+test "a copy on a colored screen is a reworking" (seed: u64) {
+  var rng = random.new(seed)
+  original = screens.random_strokes(edit rng, each("ab", "█", "░▒▓█▄▀"), has_backgrounds: false)
+  on_blue = original.map(stroke => Stroke { ..stroke, color: 7, background: 4 })
+  repainted =
+    concat(["\x1b[44m\x1b[2J", screens.painted(on_blue, down: rng.below(5), right: rng.below(30))])
+  expect listed_likeness(screens.painted(original), repainted).size == 2
 }

@@ -1,5 +1,6 @@
 import random
 import ./drawing
+import ./screens { Stroke }
 
 fn likeness(a: [u8], b: [u8]) -> Percent {
   between(Fingerprint.new(drawing.draw(a)), Fingerprint.new(drawing.draw(b)))
@@ -82,4 +83,63 @@ test "the smallest picture, and the lowest, can be compared" {
 test "likeness is the same both ways" (common: List<u8>, a: List<u8>, b: List<u8>) {
   (first, second) = (concat([a, common]), concat([common, b]))
   expect likeness(first, second) == likeness(second, first)
+}
+
+// Returns where each different patch first appears, by looking at every place with no hashes.
+fn plain_patches(drawn: Grid) -> Map<List<Int>, (Int, Int)> {
+  var places = Map<List<Int>, (Int, Int)>()
+  for row in -1..drawn.height() {
+    for column in -5..drawn.width() {
+      cells =
+        List.filled_by(12, at => drawn.cells(row + at / 6).get(column + at % 6) else grid.blank)
+      is_solid = cells.all(cell => cell.glyph() == ' ') or cells.all(cell => cell.glyph() == '█')
+      shape = cells.map(cell => if is_solid {
+        -Int(cell.color == cells[0].color)
+      } else {
+        Int(cell.code)
+      })
+
+      if shape.any(part => part != shape[0]) { _ = places.get_or_insert(shape, (row, column)) }
+    }
+  }
+
+  places
+}
+
+fn plain_share(a: Grid, b: Grid) -> Int {
+  (mine, theirs) = (plain_patches(a), plain_patches(b))
+  var moves = Map<(Int, Int), Int>()
+  for shape, (row, column) in mine {
+    if theirs.get(shape) is some(place) { moves.increment((place.0 - row, place.1 - column)) }
+  }
+
+  enough = min(16, min(mine.size, theirs.size))
+  200 * moves.values().filter(count => count >= enough).sum() / (mine.size + theirs.size)
+}
+
+// Returns the letters, in no order that depends on where they are.
+fn letters(drawn: Grid) -> List<Char> {
+  drawn.text().char_list().filter(char => char is 'a'..='z').sorted()
+}
+
+test "likeness agrees with a plain count of patches" (seed: u64) {
+  var rng = random.new(seed)
+  glyphs = each("abc", "█ ", "░▒▓█▄▀ ", "welcome█▄")
+  original = screens.random_strokes(edit rng, glyphs, has_backgrounds: true)
+
+  // The lower part moves, and more may be drawn over it.
+  (cut, down, right) = (rng.below(16), rng.below(3), rng.below(3))
+  var reworked = original.map(stroke => if stroke.row < cut {
+    stroke
+  } else {
+    Stroke { ..stroke, row: stroke.row + down, column: stroke.column + right }
+  })
+
+  if rng.below(2) == 0 {
+    reworked.append(screens.random_strokes(edit rng, glyphs, has_backgrounds: true))
+  }
+
+  (a, b) = (drawing.draw(screens.painted(original)), drawing.draw(screens.painted(reworked)))
+  most = if letters(a) == letters(b) { 100 } else { 99 }
+  expect between(Fingerprint.new(a), Fingerprint.new(b)) == min(plain_share(a, b), most)
 }

@@ -1,4 +1,5 @@
 // Parts of welcome screens, as rows, for the tests of reworkings.
+import random
 import ./cp437
 
 pub const logo: List<Text> = [
@@ -60,4 +61,41 @@ pub fn boxed(rows: [Text], width: Size, border: Str = "╔═╗║╚═╝") -
   }
 
   box + [parts[4] + parts[5].repeat(width - 2) + parts[6]]
+}
+
+// One cell of a screen. Its color is never its background's.
+pub data Stroke { row: Int, column: Int, glyph: Char, color: Int, background: Int }
+
+// Returns anything from one character to a screenful, in overlapping boxes of `glyphs`. The color
+// is never black, and nor is the background of a space.
+pub fn random_strokes(edit rng: random.Rng, glyphs: Str, has_backgrounds: Bool) -> List<Stroke> {
+  var strokes = List<Stroke>()
+  (chars, largest) = (glyphs.char_list(), [1, 3, 9][rng.below(3)])
+  for _ in 0..1 + rng.below([1, 5, 80][rng.below(3)]) {
+    (top, left, glyph) = (rng.below(12), rng.below(40), chars[rng.below(chars.size)])
+    (height, width) = (1 + rng.below(min(largest, 4)), 1 + rng.below(largest))
+    background = if glyph == ' ' or (has_backgrounds and rng.below(2) == 0) {
+      1 + rng.below(7)
+    } else {
+      0
+    }
+
+    color = 1 + (background + rng.below(6)) % 7
+    for row in top..top + height {
+      for column in left..left + width {
+        strokes.push(Stroke { row, column, glyph, color, background })
+      }
+    }
+  }
+
+  strokes
+}
+
+pub fn painted(strokes: [Stroke], down: Int = 0, right: Int = 0) -> List<u8> {
+  codes = strokes.map(stroke => {
+    place = "\x1b[{stroke.row + down + 1};{stroke.column + right + 1}H"
+    "{place}\x1b[3{stroke.color};4{stroke.background}m{stroke.glyph}"
+  })
+
+  file([codes.join("")])
 }
