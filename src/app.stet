@@ -1,54 +1,67 @@
 // Where the visitor is in the gallery. This module knows nothing about the terminal.
-import ./gallery { Gallery, PictureId }
-import ./likeness { Percent }
+import ./gallery { Gallery, PictureId, Reworking }
 import ./search { Query, Scope }
-
-// Pictures to choose from, and the position of the one that's selected.
-pub data Shelf { pictures: List<PictureId>, selected: Size = 0 }
-
-pub fn Shelf.choice(self) -> PictureId? { @pictures.get(@selected) }
 
 // An open picture, and how far it has been scrolled.
 pub data Viewer { picture: PictureId, left: Size = 0, top: Size = 0 }
 
-// `likenesses` says how like the original each picture on the shelf is.
-pub data Reworkings { original: PictureId, shelf: Shelf, likenesses: List<Percent> }
+// A picture's reworkings, and the position of the one that's selected.
+pub type Reworkings {
+  pub readonly original: PictureId,
+  pub readonly found: List<Reworking>,
+  pub selected: Size = 0,
+  shown: ProofOnly<Gallery>,
+}
+  // The page has the gallery's own list, so each picture has its own percentage.
+  claim Int(@original) < @shown.pictures.size and @found == @shown.reworkings(@original)
 
 pub type Page = picture(Viewer) | reworkings(Reworkings)
 
 pub data Filter { typed: Text = "", scope: Scope = :both }
 
-// `shelf` has the pictures that `filter` lets through. `pages` are what the visitor has opened
-// from there, of which the last is on the screen.
+fn Filter.apply(self, shown: Gallery) -> List<PictureId> {
+  shown.matching(Query.new(@typed, @scope))
+}
+
+// `selected` is a position in `matches`. `pages` are what the visitor has opened from there, of
+// which the last is on the screen.
 pub type App {
-  pub readonly filter: Filter = Filter {},
-  pub shelf: Shelf,
+  pub readonly filter: Filter,
+  pub readonly matches: List<PictureId>,
+  pub selected: Size = 0,
   pub is_typing: Bool = false,
   pub pages: List<Page> = [],
   pub listing_files_of: PictureId? = none,
+  shown: ProofOnly<Gallery>,
 }
+  // The front page always has just the pictures that its filter lets through.
+  claim @matches == @shown.matching(Query.new(@filter.typed, @filter.scope))
 
 pub fn App.new(shown: Gallery) -> App {
-  var state = App { shelf: Shelf { pictures: [] } }
-  state.set_filter(shown, Filter {})
-  state
+  claim identical(result.shown, shown) and result.filter == Filter {}
+
+  App { filter: Filter {}, matches: Filter {}.apply(shown), shown: proof_only(shown) }
 }
 
 // The selection stays on its picture, if that still matches.
 pub fn App.set_filter(edit self, shown: Gallery, take filter: Filter) {
-  pictures = shown.matching(Query.new(filter.typed, filter.scope))
-  chosen = @shelf.choice()
-  @shelf = Shelf { selected: pictures.find_where(id => id == chosen) else 0, pictures }
+  claim identical(@shown, shown) and @filter == old filter
+
+  chosen = @matches.get(@selected)
+  (@matches, @shown) = (filter.apply(shown), proof_only(shown))
   @filter = filter
+  @selected = @matches.find_where(id => id == chosen) else 0
 }
 
 pub fn App.open(edit self, picture: PictureId) { @pages.push(:picture(Viewer { picture })) }
 
 pub fn App.list_reworkings(edit self, shown: Gallery, original: PictureId) {
+  claim @pages.last() is some(:reworkings(page))
+    and page.original == original
+    and identical(page.shown, shown)
+
   found = shown.reworkings(original)
-  shelf = Shelf { pictures: found.map(reworking => reworking.picture) }
-  likenesses = found.map(reworking => reworking.likeness)
-  @pages.push(:reworkings(Reworkings { original, shelf, likenesses }))
+  @pages.push(:reworkings(Reworkings { original, found, shown: proof_only(shown) }))
 }
 
 pub fn App.go_back(edit self) { _ = @pages.pop() }
@@ -56,9 +69,9 @@ pub fn App.go_back(edit self) { _ = @pages.pop() }
 // Returns the picture that's open or selected.
 pub fn App.current_picture(self) -> PictureId? {
   match @pages.last() {
-    none => @shelf.choice()
+    none => @matches.get(@selected)
     some(:picture(viewer)) => viewer.picture
-    some(:reworkings(reworkings)) => reworkings.shelf.choice()
+    some(:reworkings(reworkings)) => reworkings.found.get(reworkings.selected)?.picture
   }
 }
 

@@ -1,7 +1,7 @@
 // What the screen shows, and what each key does.
 import extra/term_ui as ui
 import extra/tui { Style }
-import ./app { App, Reworkings, Shelf, Viewer }
+import ./app { App, Reworkings, Viewer }
 import ./gallery { Gallery, Picture }
 import ./grid { Grid }
 import ./likeness { Percent }
@@ -59,19 +59,44 @@ fn title_bar(title: Str, detail: Str) {
 fn front_page(shown: Gallery, edit state: App) {
   title_bar("Bulletin Board Art Gallery", summary(shown))
   filter_bar(shown, edit state)
+  matching_tiles(shown, edit state)
+}
+
+fn matching_tiles(shown: Gallery, edit state: App) {
+  // No tile is drawn for a picture that the filter leaves out.
+  claim before tile(picture, _, _) {
+    any id in old state.matches {
+      Int(id) < shown.pictures.size and picture == shown.pictures[id]
+    }
+  }
+
   if shown.pictures.is_empty() { return notice("This folder has no screens.") }
-  if state.shelf.pictures.is_empty() { return notice("Nothing matches.") }
-  tiles(shown, edit state.shelf, note: _ => "")
+  if state.matches.is_empty() { return notice("Nothing matches.") }
+  state.selected = tiles(state.matches.size, state.selected, (at, is_selected) => {
+    tile(shown.pictures[state.matches[at]], "", is_selected)
+  })
 }
 
 fn reworkings_page(shown: Gallery, edit reworkings: Reworkings) {
-  count = reworkings.shelf.pictures.size
+  // Each percentage is written above its own picture.
+  claim before tile(picture, note, _) {
+    any found in old reworkings.found {
+      Int(found.picture) < shown.pictures.size
+        and picture == shown.pictures[found.picture]
+        and note == likeness_note(found.likeness)
+    }
+  }
+
+  count = reworkings.found.size
   title_bar("Reworkings of {shown.pictures[reworkings.original].title()}", "{count} found")
   if count == 0 { return notice("No other screen looks like this one.") }
 
   // The component keeps this page's scrolling apart from the page that it was opened from.
   ui.component("reworkings of {Int(reworkings.original)}", () => {
-    tiles(shown, edit reworkings.shelf, note: at => likeness_note(reworkings.likenesses[at]))
+    reworkings.selected = tiles(count, reworkings.selected, (at, is_selected) => {
+      found = reworkings.found[at]
+      tile(shown.pictures[found.picture], likeness_note(found.likeness), is_selected)
+    })
   })
 }
 
@@ -95,7 +120,7 @@ fn filter_bar(shown: Gallery, edit state: App) {
       ui.label(filter.typed, width: :fill)
     }
 
-    matches = state.shelf.pictures.size.with_noun("match", "matches")
+    matches = state.matches.size.with_noun("match", "matches")
     count = if filter.typed.is_blank() { "" } else { "{matches} in " }
     ui.label(count + filter.scope.title, style: muted)
   })
@@ -111,14 +136,15 @@ fn filter_bar(shown: Gallery, edit state: App) {
   if filter != state.filter { state.set_filter(shown, filter) }
 }
 
-// `note` returns what to write above the tile at a position.
-fn tiles(shown: Gallery, edit shelf: Shelf, note: fn(Size) -> Text) {
+// Lays out `count` tiles, and returns the position of the one that's now selected.
+fn tiles(count: Size, selected: Size, draw_tile: fn(Size, Bool)) -> Size {
+  var chosen = selected
   ui.with_size((columns, _) => {
     across = ((columns - scroll_bar_width) / tile_width).clamp(1, 1 << 16)
-    shelf.selected = ui.grid("tiles", shelf.pictures.size, shelf.selected, across, gap: 0, at => {
-      tile(shown.pictures[shelf.pictures[at]], note(at), is_selected: at == shelf.selected)
-    })
+    chosen = ui.grid("tiles", count, chosen, across, gap: 0, at => draw_tile(at, at == chosen))
   })
+
+  chosen
 }
 
 fn tile(picture: Picture, note: Str, is_selected: Bool) {

@@ -1,5 +1,7 @@
 // A Session runs the view with no terminal.
+import random
 import ./groups { DrawnFile }
+import ./likeness { Fingerprint }
 import ./screen_file
 import ./screens { boxed, logo, new_text, old_text, under_logo }
 
@@ -279,4 +281,53 @@ test "any keys work at any size, and Esc leads back to the front page" (
   for _ in 0..visit.state.pages.size + 2 { _ = visit.press(escape) }
   visit.session.resize((80, 24))
   expect visit.tiles_after("").contains("cove.ans") and visit.state.pages.is_empty()
+}
+
+// The first four are reworkings of one another, with different percentages.
+const boards = [
+  ("ox.ans", "Welcome to the Night Owl\nCall 555-0134\nYour sysop is Ann"),
+  ("wx.ans", "Welcome to the Night Owl\nCall 555-0199\nYour sysop is Ann"),
+  ("ow.ans", "Welcome to the Night Fox\nCall 555-0134\nYour sysop is Ann, who is away"),
+  ("xo.ans", "Welcome to the Night Owl\nCall 555-0134\nYour sysop is Max"),
+  ("cove.ans", "Pirate Cove\nNo new users"),
+]
+
+// Returns the names that should be under this filter bar. Only o, w, x and / get typed into it.
+fn names_for_filter(bar: Str) -> List<Text> {
+  words = bar.words().list()[1..].filter(word => word.bytes.all(byte => "owx/".has(byte)))
+  boards
+    .filter(((name, text)) => words.all(word => {
+      is_in_name = not bar.ends_with("words only") and name.contains(word)
+      is_in_name or (not bar.ends_with("names only") and text.lower_ascii().contains(word))
+    }))
+    .map(((name, _)) => copy name)
+}
+
+fn board_fingerprint(name: Str) -> Fingerprint {
+  (_, text) = boards.first_where(board => board.0 == name) else panic("{name} isn't a board")
+  Fingerprint.new(screen_file.draw(text))
+}
+
+test "whatever is typed, the tiles match the filter, and each has its own percentage" (seed: u64) {
+  var rng = random.new(seed), visit = Visit(boards)
+  keys = ["/", "/", "o", "w", "x", " ", "\x7f", "\x15", "\t", "\r", "\r", down, right, escape]
+  for _ in 0..40 {
+    key = if not visit.state.is_typing and rng.below(4) == 0 {
+      "r"
+    } else {
+      keys[rng.below(keys.size)]
+    }
+
+    screen = visit.press(key).replace("╚", " ").replace("═", " ")
+    (lines, words) = (screen.lines(), screen.words().list())
+    names = words.filter(word => word.ends_with(".ans")).map(name => copy name)
+    if screen.starts_with("Bulletin Board") {
+      expect names == names_for_filter(lines[1])
+    } else if screen.starts_with("Reworkings of") {
+      original = board_fingerprint(names[0])
+      shares = names[1..].map(name => "{likeness.between(original, board_fingerprint(name))}%")
+      expect shares.size == if names[0] == "cove.ans" { 0 } else { 3 }
+      expect words.filter(word => word.ends_with("%")).map(share => copy share) == shares
+    }
+  }
 }
