@@ -11,6 +11,14 @@ import ./folder
 import ./gallery { Gallery }
 import ./view
 
+// The gallery never changes a file.
+claim never uses files except [files.read]
+
+// Only these libraries write to the terminal, and each makes other people's text safe to show.
+claim never uses Stdout except [ui.run, terminal.full_screen, cli.read, cli.report]
+claim never uses ScreenIo except [ui.run]
+claim never uses Log except [io.print_error, io.report, cli.report]
+
 // Browses the bulletin board screens in FOLDER and the folders below it.
 data Options { folder: cli.File }
 

@@ -4,6 +4,8 @@ import sockets { FakeSignals }
 import system { FakeDisk, FakeEnv, FakeLog, FakeStdin, FakeStdout }
 import unix { FakeStderr, FakeTerminal }
 import extra/tui
+import ./grid
+import ./screen_file
 
 fn disk_with_a_screen() -> FakeDisk {
   var disk = FakeDisk.new()
@@ -114,4 +116,91 @@ test "nothing in a file or its name gives orders to the terminal" {
   expect tui.is_drawing_only(before) and tui.is_drawing_only(after else "")
   expect Stderr.bytes.utf8() is some(report) and report.contains(".link")
   expect Stderr.bytes.utf8_lossy().trim().chars.all(char => not char.is_unsafe_to_print())
+}
+
+// The gallery has no reason to send any of these, though some would pass for drawing.
+const orders = [
+  "\x1b]52;c;QQ==\x07",  // fills the clipboard
+  "\x1b]0;title\x1b\\",
+  "\x1b]8;;http://owl.example\x1b\\",  // starts a link
+  "\x1bP$q\x1b\\",
+  "\x1b[6n",
+  "\x1b[?5h",  // reverses the whole screen
+  "\x1b[8;41m",
+  "\x1b[9;99H",
+  "\x1b[0;59;\"del\";13p",
+  "\x1b(0",
+  "\x1bc",
+  "\u{9b}6n",
+  "\u{202e}",  // writes from right to left
+  "\x05",
+  "\x07",
+  "\x08",
+  "\x0e",
+]
+
+type OrderId = Int where 0 <= it < orders.size
+type Piece = order(OrderId) | start_of_order(OrderId) | byte(u8) | char(Char) | new_line
+type Pieces = List<Piece> where it.size <= 8
+
+fn bytes_of(pieces: Pieces) -> List<u8> {
+  pieces.flat_map(piece => match piece {
+    :order(id) => copy orders[id].bytes
+    :start_of_order(id) => copy orders[id].bytes.first_items(2)
+    :byte(byte) => [byte]
+    :char(char) => copy "{char}".bytes
+    :new_line => copy "\r\n".bytes
+  })
+}
+
+// A name can have any character but a slash or a zero.
+fn name_of(pieces: Pieces) -> Text {
+  bytes_of(pieces).filter(byte => byte is not '/' | 0).utf8_lossy()
+}
+
+// Checks that there are no orders in what was sent, and that standard error has just these lines.
+fn expect_no_orders(error_lines: Size) {
+  output = Stdout.out.utf8() else panic("the output isn't UTF-8")
+  (before, after) = output.cut_text("\x1b[>4m")
+  expect tui.is_drawing_only(before) and tui.is_drawing_only(after else "")
+  for order in orders { expect not output.contains(order) }
+
+  report = Stderr.bytes.utf8() else panic("the report isn't UTF-8")
+  expect report.count("\n") == error_lines
+  expect report.chars.all(char => char == '\n' or not char.is_unsafe_to_print())
+}
+
+test "no drawn file or name gives orders to the terminal, on any page" (
+  contents: Pieces,
+  name: Pieces,
+  subfolder: Pieces,
+) {
+  run_as_written()
+  path = "art/a{name_of(subfolder)}/a{name_of(name)}"
+  source = concat(["Hello from the Night Owl\r\n", bytes_of(contents)])
+  Fs.write_file(path, source)
+  Fs.write_file("{path}.copy", source)
+  Fs.write_file("{path}.red", concat(["\x1b[31m", source]))
+  file_details.make_symlink("nowhere", system.any_path("{path}.link"))
+
+  // This lists the files, then the reworkings, and then opens the picture.
+  for second, keys in ["f", "f", "r", "\x1b", "\r", "q"] { Stdin.after(1s * (second + 1), keys) }
+  expect main() == 0
+  expect_no_orders(error_lines: 1)
+
+  // The terminal shows the grid, and nothing else has moved or erased any of it.
+  drawn = screen_file.draw(source)
+  screen = last_screen()
+  for row, line in screen.lines()[1..23] {
+    expect line.trim_end() == grid.Line { row, cells: drawn.cells(row) }.text().trim_end()
+  }
+}
+
+test "nor does the name of a folder that can't be read" (name: Pieces) {
+  run_as_written()
+  Fs.write_file("art/a{name_of(name)}/secret.ans", "secret")
+  Fs.denied.push("art/a{name_of(name)}")
+  Stdin.after(1s, "q")
+  expect main() == 0
+  expect_no_orders(error_lines: 1)
 }
