@@ -4,6 +4,8 @@
 // none. A corner's shape is where its own character appears around it, so words and colors make no
 // difference, and nor does a frame or a background of another character. The corners of artwork
 // that was kept have the same shapes, and have all moved by the same distance.
+must only panic explicitly
+
 import xxh
 import ./cp437
 import ./grid { Cell, Grid }
@@ -75,11 +77,18 @@ fn padded(cells: [Cell], width: Size) -> List<Cell> {
 
 // The three rows around a line or block character, which is in their middle.
 data Spot { rows: [[Cell]; 3] }
+  where rows[0].size == span and rows[1].size == span and rows[2].size == span
 
-fn Spot.at(self, down: Int, right: Int) -> Cell { @rows[1 + down][reach + right] }
+type Step = Int where -1 <= it <= 1
 
-const sides: [(Int, Int); 4] = [(-1, 0), (1, 0), (0, -1), (0, 1)]
-const diagonals: [(Int, Int); 4] = [(-1, -1), (-1, 1), (1, -1), (1, 1)]
+fn Spot.at(self, down: Step, right: Int) -> Cell {
+  require -reach <= right <= reach
+
+  @rows[1 + down][reach + right]
+}
+
+const sides: [(Step, Step); 4] = [(-1, 0), (1, 0), (0, -1), (0, 1)]
+const diagonals: [(Step, Step); 4] = [(-1, -1), (-1, 1), (1, -1), (1, 1)]
 
 // Returns none if this isn't a corner.
 fn Spot.corner_shape(self) -> u32? {

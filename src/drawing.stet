@@ -7,9 +7,8 @@ import ./escapes { Command, Extent }
 import ./grid { Cell, Grid, Row }
 import ./pen { Pen }
 
-// The PC's text modes kept their width in one byte.
-pub type Columns = Int where 1 <= it <= 255
-type Column = Int where 0 <= it < 255
+pub type Columns = Int where 1 <= it <= grid.max_width
+type Column = Int where 0 <= it < grid.max_width
 
 // The kind of screen that a file was made for.
 pub data Mode { columns: Columns = 80, has_bright_backgrounds: Bool = false }
@@ -28,6 +27,7 @@ type Canvas {
   is_wrapping: Bool = true,
 }
   claim @rows.is_valid()
+  claim every row: Row { (@rows.get(row)?.size else 0) <= grid.max_width }
 
 spec fn Canvas.at(self, row: Row, column: Size) -> Cell {
   @rows.get(row)?.get(column) else grid.blank
@@ -93,6 +93,7 @@ fn Canvas.put(edit self, code: u8) {
 }
 
 fn Canvas.fill(edit self, row: Row, start: Size, end: Size, cell: Cell) {
+  proved require end <= grid.max_width
   claim identical(self, Canvas { ..old self, rows: @rows })
   claim every y: Row {
     every x: Size {
@@ -104,6 +105,7 @@ fn Canvas.fill(edit self, row: Row, start: Size, end: Size, cell: Cell) {
 }
 
 fn fill_cells(edit cells: List<Cell>, start: Size, end: Size, cell: Cell) {
+  claim cells.size == max(old cells.size, end)
   claim every x: Size {
     (cells.get(x) else grid.blank)
       == if start <= x < end { cell } else { (old cells).get(x) else grid.blank }

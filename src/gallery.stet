@@ -1,4 +1,6 @@
 // The pictures on show.
+must only panic explicitly
+
 import cores
 import ./artwork { Artwork }
 import ./grid { Grid }
@@ -21,6 +23,7 @@ pub type Picture {
   claim @fingerprint == Fingerprint.new(@grid) and @artwork == Artwork.new(@grid)
 
 fn Picture.new(group: Group) -> Picture {
+  claim terminates
   claim result.grid == group.grid and result.names == group.names
 
   Picture {
@@ -65,6 +68,8 @@ pub fn Gallery.new(files: [DrawnFile], left_out: Size = 0) -> Gallery {
 }
 
 pub fn Gallery.matching(self, query: Query) -> List<PictureId> {
+  claim terminates
+
   // The filter shows every picture that matches, once and in order, and no other.
   claim every at in 0..@pictures.size {
     result.has(PictureId.at(@pictures, at)) == query.matches(@pictures[at].text)
@@ -94,6 +99,7 @@ spec fn is_reworking(a: Picture, b: Picture) -> Bool {
 // Returns the pictures that appear to be reworkings of this one, with the most alike first.
 pub fn Gallery.reworkings(self, original: PictureId) -> List<Reworking> {
   require Int(original) < @pictures.size
+  claim terminates
   claim every found in result {
     Int(found.picture) < @pictures.size
       and found.picture != original

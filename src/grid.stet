@@ -39,9 +39,13 @@ pub fn Cell.new(code: u8, color: Color, background: Color) -> Cell {
 
 pub fn Cell.glyph(self) -> Char {
   claim not result.is_unsafe_to_print()
+  claim if 0x20 <= @code <= 0x7e { Int(result) == @code }
 
   cp437.glyph(@code)
 }
+
+// The PC's text modes kept their width in one byte.
+pub const max_width = 255
 
 pub const max_row = (1 << 31) - 1
 pub type Row = Int where 0 <= it <= max_row
@@ -61,6 +65,7 @@ pub fn Line.text(self) -> Text {
 // cursor down by thousands of them.
 pub type Grid { pub readonly lines: List<Line> }
   claim every line in @lines { line.cells.last() is some(cell) and cell != blank }
+  claim every line in @lines { line.cells.size <= max_width }
   claim every i in 0..@lines.size {
     every j in 0..i { @lines[j].row < @lines[i].row }
   }
@@ -83,6 +88,7 @@ pub proof fn equal_if_they_look_the_same(a: Grid, b: Grid) {
 
 pub fn Grid.new(rows: SortedMap<Row, List<Cell>>) -> Grid {
   proved require rows.is_valid()
+  proved require every row: Row { (rows.get(row)?.size else 0) <= max_width }
   claim every row: Row {
     every column: Size {
       result.at(row, column) == (rows.get(row)?.get(column) else blank)
@@ -119,7 +125,12 @@ pub fn Grid.new(rows: SortedMap<Row, List<Cell>>) -> Grid {
   Grid { lines }
 }
 
-pub fn Grid.width(self) -> Size { @lines.map(line => line.cells.size).max() else 0 }
+pub fn Grid.width(self) -> Size {
+  claim result <= max_width and every line in @lines { line.cells.size <= result }
+  claim result == 0 or any line in @lines { line.cells.size == result }
+
+  @lines.map(line => line.cells.size).max() else 0
+}
 
 pub fn Grid.height(self) -> Size {
   if @lines.last() is some(line) { line.row + 1 } else { 0 }
@@ -127,6 +138,7 @@ pub fn Grid.height(self) -> Size {
 
 // Returns a row's cells, up to the last one that isn't blank.
 pub fn Grid.cells(self, row: Int) -> [Cell] {
+  claim result.size <= max_width
   claim every column: Int { (result.get(column) else blank) == @at(row, column) }
 
   at = @lines.partition_point(line => line.row < row)

@@ -1,10 +1,12 @@
 // Groups the files that draw the same picture.
+must only panic explicitly
+
 import ./grid { Grid }
 
 pub data DrawnFile { name: Text, grid: Grid }
 
 // A grid, and the names of all the files that draw it.
-pub data Group { grid: Grid, names: List<Text> }
+pub data Group { grid: Grid, names: List<Text> } where names.size > 0
 
 pub fn group(files: [DrawnFile]) -> List<Group> {
   // No file goes missing, and none is listed under a picture that it doesn't draw.
@@ -18,12 +20,10 @@ pub fn group(files: [DrawnFile]) -> List<Group> {
     }
   }
 
-  // No picture is shown twice, or without a file.
+  // No picture is shown twice.
   claim every i in 0..result.size {
     every j in 0..i { result[i].grid != result[j].grid }
   }
-
-  claim every found in result { found.names.size > 0 }
 
   // No file is listed twice.
   claim result.sum(found => found.names.size) == files.size

@@ -4,6 +4,8 @@
 // new colors make no difference. Unrelated art shares many patches too, since it's all made of the
 // same few blocks. But those are scattered, whereas the patches of a part that was kept have all
 // moved by the same distance. So only patches that have moved together count.
+must only panic explicitly
+
 import xxh
 import ./cp437
 import ./grid { Cell, Grid }
@@ -52,6 +54,9 @@ fn text_checksum(drawn: Grid) -> u32 {
 
 // Patches may hang over the edges, so that a picture has the same ones wherever it's placed.
 fn add_patches(edit patches: List<Mark>, lower_row: Size, upper: [Cell], lower: [Cell]) {
+  require lower_row <= grid.max_row + 1
+  require upper.size <= grid.max_width and lower.size <= grid.max_width
+
   for column in 1 - patch_width..max(upper.size, lower.size) {
     var cells = [grid.blank; 2 * patch_width]
     for at in 0..patch_width {

@@ -1,4 +1,6 @@
 // Counts the marks that two pictures have in common, in parts that moved together.
+must only panic explicitly
+
 part proofs/marks
 
 // Something to recognize in a picture, such as a patch or a corner, and where it is.
@@ -99,7 +101,16 @@ fn count_repeated(take items: List<Int>, enough: Size) -> Size {
   items.sort_by_int(item => item)
   proof runs_are_repeats(items, enough)
   proof repeats_ignore_order(items, old items, enough)
-  items.chunks_by(item => item).sum(run => if run.size >= enough { run.size } else { 0 })
+  runs = items.chunks_by(item => item)
+  var count: Size = 0
+  for at, run in runs {
+    invariant count == runs[..at].sum(done => if done.size >= enough { done.size } else { 0 })
+
+    proof a_part_is_no_more(runs, at + 1, done => if done.size >= enough { done.size } else { 0 })
+    if run.size >= enough { count += run.size }
+  }
+
+  count
 }
 
 pub proof fn is_the_same_both_ways(a: [Mark], b: [Mark], enough: Int) {

@@ -1,4 +1,6 @@
 // The colors that a VGA card showed. The art was made for these, and not for a terminal's theme.
+must only panic explicitly
+
 import extra/tui
 import ./grid { Color }
 

@@ -1,4 +1,6 @@
 // Shrinks the first screenful of a picture to a few pixels.
+must only panic explicitly
+
 import ./grid { Grid }
 import ./palette { Rgb }
 
@@ -27,10 +29,20 @@ pub fn of(drawn: Grid) -> Preview {
 
 // `span` is the number of columns that the preview's width stands for.
 fn average(drawn: Grid, top: Size, x: Size, y: Size, span: Size) -> Rgb {
+  require x < width and y < height and width <= span <= grid.max_width
+
+  (first_half, left) = (y * span / width, x * span / width)
   var red = 0, green = 0, blue = 0, count = 0
-  for half_row in y * span / width..(y + 1) * span / width {
+  for half_row in first_half..(y + 1) * span / width {
+    invariant 4 * (half_row - first_half) <= count <= 1024 * (half_row - first_half)
+    invariant 0 <= red <= 255 * count and 0 <= green <= 255 * count and 0 <= blue <= 255 * count
+
     cells = drawn.cells(top + half_row / 2)
-    for column in x * span / width..(x + 1) * span / width {
+    spec before = count
+    for column in left..(x + 1) * span / width {
+      invariant count == before + 4 * (column - left)
+      invariant 0 <= red <= 255 * count and 0 <= green <= 255 * count and 0 <= blue <= 255 * count
+
       cell = cells.get(column) else grid.blank
       ink = ink_in_half(cell.code, is_upper: half_row % 2 == 0)
       (front, back) = (palette.rgb(cell.color), palette.rgb(cell.background))

@@ -1,4 +1,6 @@
 // Decides which pictures a visitor's filter lets through.
+must only panic explicitly
+
 part proofs/search
 
 import text_search

@@ -158,3 +158,8 @@ proof fn some_pair_passes(a: [Mark], b: [Mark], f: fn(Mark, Mark) -> Bool) {
     any to in b { f(from, to) }
   }
 }
+
+proof fn a_part_is_no_more<T: Exact>(items: [T], end: Int, f: fn(T) -> Int) {
+  require 0 <= end <= items.size, every item in items { f(item) >= 0 }
+  claim items[..end].sum(f) <= items.sum(f)
+}
