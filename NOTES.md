@@ -1,7 +1,9 @@
 # Notes
 
 ## Open questions
-None.
+1. Is 4 MB enough for your largest screen? You said that every regular file is a screen, but one
+   that's larger than the memory, such as a stray disk image, crashed the gallery, against rule 2.
+   So a file of over 4,000,000 bytes is now left out and reported. The limit is `max_file_bytes`.
 
 ## Rules that must always hold
 1. Nothing in a file, or in its name, can give orders to my terminal.
@@ -19,8 +21,8 @@ None.
 ## Other rules
 Files
 - Every regular file in the folder and below it is a screen, unless its name begins with a dot.
-- A link, a device, or a file or subfolder that can't be read is left out. It's counted on the front
-  page and named on standard error, and the exit code is still 0.
+- A link, a device, a file of over 4 MB, or a file or subfolder that can't be read is left out. It's
+  counted on the front page and named on standard error, and the exit code is still 0.
 - The folder is read once, at the start. Pictures are in order of their first files' paths.
 - A picture ends at Ctrl-Z or at its SAUCE record. The record's credits aren't shown or searched.
 - A screen is 80 columns wide, unless its SAUCE record gives a width from 1 to 255.

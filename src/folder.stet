@@ -4,6 +4,10 @@ import io
 import ./groups { DrawnFile }
 import ./screen_file
 
+// A file can take a thousand times its size to draw and compare, so a stray disk image could use up
+// all the memory. This much would have taken hours to arrive at 2400 baud.
+const max_file_bytes = 4_000_000
+
 // `problems` has a message for each file or subfolder that had to be left out.
 pub data Contents { files: List<DrawnFile>, problems: List<Text> }
 
@@ -36,7 +40,7 @@ fn find_files(top: io.Folder, edit problems: List<Text>) -> List<Text> {
 }
 
 fn draw_file(top: io.Folder, name: Str) -> Outcome {
-  bytes = top.read(name) catch e { return :unreadable("{e}") }
+  bytes = top.read(name, max_bytes: max_file_bytes) catch e { return :unreadable("{e}") }
   :drawn(DrawnFile { name, grid: screen_file.draw(bytes) })
 }
 

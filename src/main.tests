@@ -98,6 +98,49 @@ test "whatever the disk does, each file is either drawn or reported" {
   }
 }
 
+test "a file that's too large to be a screen is reported, and the rest is shown" {
+  run_as_written()
+  Fs.write_file("art/largest.ans", "\x1a".repeat(4_000_000))
+  Fs.write_file("art/disk.img", "\x1a".repeat(4_000_001))
+  Stdin.after(1s, "q")
+  expect main() == 0 and last_screen().contains("2 pictures in 2 files, 1 left out")
+  expect Stderr.bytes.starts_with("gallery: left out \"art/disk.img\": ")
+}
+
+type Entry = screen(u8) | hidden | link | denied
+type Place = List<Bool> where it.size <= 3
+
+// Each file is up to three subfolders deep, and there are only four pictures among them.
+test "every file of a drawn folder is under its picture, or is reported" (
+  entries: List<(Place, Entry)>,
+) {
+  run_as_written()
+  var expected = Map.of_pairs<Text, Text>([("welcome.ans", "Welcome aboard")])
+  var left_out = List<Text>()
+  for at, (place, entry) in entries.first_items(12) {
+    subfolder = place.map(is_old => if is_old { "old/" } else { "OLD/" }).join("")
+    name = "{subfolder}{if entry is :hidden { "." } else { "" }}file{at}x"
+    text = if entry is :screen(number) { "screen {number % 3}" } else { "other" }
+    Fs.write_file("art/{subfolder}.listing", "")
+    if entry is :link {
+      file_details.make_symlink("nowhere", system.any_path("art/{name}"))
+    } else {
+      Fs.write_file("art/{name}", text)
+    }
+
+    if entry is :denied { Fs.denied.push("art/{name}") }
+    if entry is :screen(_) { expected[name] = text }
+    if entry is :link | :denied { left_out.push(name) }
+  }
+
+  shown = open_gallery("art")
+  listed =
+    shown.pictures.flat_map(picture => picture.names.map(name => (copy name, picture.grid.text())))
+  expect listed.size == expected.size and Map.of_pairs(listed) == expected
+  expect shown.left_out == left_out.size
+  expect left_out.all(name => Stderr.bytes.contains("art/{name}"))
+}
+
 test "nothing in a file or its name gives orders to the terminal" {
   run_as_written()
   attack =

@@ -53,6 +53,10 @@ fn fill_folder() {
   save("checks1", concat([checks, long_text(2)]))
   save("checks2", concat([checks, long_text(3)]))
   save("unfinished", "\x1b]\x1b[\"\x1b[M".repeat(100_000))
+
+  // The first is the largest file that's drawn, and the second is left out.
+  save("largest", "word ".repeat(800_000))
+  io.open_to_write("art/disk.img", durable: false).resize(100_000_000)
 }
 
 fn main() {
@@ -70,7 +74,7 @@ fn main() {
   terminal = Exec.stream(child, :input) else panic("it has no terminal")
   var screen = tui.Pane.new(80, 24, 0)
   steps = [
-    ("", "5,008 pictures in 5,009 files"),
+    ("", "5,009 pictures in 5,010 files, 1 left out"),
     ("/bedrock\r\r\x1b[F", "row 1966049981 of 1966050002"),
     ("\x1b", "1 match in"),
     ("/\x15node1234x\r", "2 matches in"),
