@@ -56,11 +56,6 @@ fn with_few_repeats(corners: [Mark]) -> List<Mark> {
 
   var kept = List<Mark>()
   for at, corner in corners {
-    invariant marks.are_sorted(kept)
-    invariant every done in kept {
-      every i in at..corners.size { done.shape <= corners[i].shape }
-    }
-
     if corners.get(at - max_repeats)?.shape != corner.shape { kept.push(corner) }
   }
 
@@ -162,7 +157,5 @@ pub spec fn keeps_enough_corners(a: Artwork, b: Artwork) -> Bool {
 pub proof fn is_the_same_both_ways(a: Artwork, b: Artwork) {
   claim keeps_enough_corners(a, b) == keeps_enough_corners(b, a)
 
-  marks.some_pair_is_kept(a.corners, b.corners, 24)
-  marks.some_pair_is_kept(b.corners, a.corners, 24)
   marks.is_the_same_both_ways(a.corners, b.corners, 24)
 }

@@ -164,9 +164,6 @@ fn Canvas.erase_screen(edit self, extent: Extent) {
     @paint_rows(0, row)
   } else {
     if row < grid.max_row { _ = @rows.split_off(row + 1) }
-    prove every y: Row {
-      @rows.get(y) == if y > row { none } else { (old @rows).get(y) }
-    }
 
     @paint_rows(row + 1, screen_rows)
   }

@@ -158,6 +158,7 @@ pub proof fn reworkings_are_mutual(shown: Gallery, a: PictureId, b: PictureId) {
     }
   }
 
+  // Neither measure depends on which picture comes first.
   (first, second) = (shown.pictures[a], shown.pictures[b])
   likeness.is_the_same_both_ways(first.fingerprint, second.fingerprint)
   artwork.is_the_same_both_ways(first.artwork, second.artwork)

@@ -29,6 +29,9 @@ pub fn group(files: [DrawnFile]) -> List<Group> {
   claim result.sum(found => found.names.size) == files.size
 
   by_grid = files.group_by(file => file.grid)
+
+  // The groups' sizes add up to the number of files.
   proof sum_by_groups(files, file => file.grid, by_grid, _ => 1)
+  prove by_grid.entry_list().sum(entry => entry.value.size) == files.size
   by_grid.map((grid, same) => Group { grid, names: same.map(file => file.name) })
 }

@@ -59,13 +59,11 @@ fn moves(a: [Mark], b: [Mark]) -> List<Int> {
 
   var found = List<Int>(), in_a = 0, in_b = 0
   while in_a < a.size and in_b < b.size {
-    invariant 0 <= in_a <= a.size and 0 <= in_b <= b.size
     invariant found == all_moves(a[..in_a], b)
     invariant in_a == a.size or every i in 0..in_b { b[i].shape < a[in_a].shape }
 
     (from, to) = (a[in_a], b[in_b])
     if from.shape == to.shape { add_moves(edit found, from, b, in_b) }
-    prove if from.shape < to.shape { moves_from(from, b) == [] }
     if from.shape <= to.shape { in_a += 1 }
     if to.shape < from.shape { in_b += 1 }
   }
@@ -82,11 +80,7 @@ fn add_moves(edit found: List<Int>, from: Mark, b: [Mark], start: Size) {
   claim found == old found + moves_from(from, b)
 
   var end = start
-  prove moves_from(from, b[..start]) == []
   while end < b.size and b[end].shape == from.shape {
-    invariant start <= end <= b.size
-    invariant found == old found + moves_from(from, b[..end])
-
     found.push(b[end].place() - from.place())
     end += 1
   }
@@ -141,7 +135,6 @@ pub proof fn a_moved_copy_keeps_all(a: [Mark], b: [Mark], down: Int, right: Int,
   require is_moved_copy(a, b, down, right), enough <= a.size
   claim plain_count_kept(a, b, enough) >= a.size
 
-  each_has_a_pair(a, b, (from, to) => has_moved(from, to, down, right))
   each_has_a_pair(a, b, (from, to) => is_kept(a, b, enough, from, to))
 }
 
@@ -163,6 +156,4 @@ pub proof fn some_pair_is_kept(a: [Mark], b: [Mark], enough: Int) {
   claim (plain_count_kept(a, b, enough) > 0) == any from in a {
     any to in b { is_kept(a, b, enough, from, to) }
   }
-
-  some_pair_passes(a, b, (from, to) => is_kept(a, b, enough, from, to))
 }

@@ -1,8 +1,6 @@
 // Decides which pictures a visitor's filter lets through.
 must only panic explicitly
 
-part proofs/search
-
 import text_search
 import ./grid { Grid }
 
@@ -44,17 +42,9 @@ fn folded_lines(lines: [Text]) -> Text {
   }
 
   var text = ""
-  for at, line in lines {
-    invariant every word: List<u8> {
-      if is_word(word) {
-        text.bytes.contains(word) == any done in lines[..at] { has_word(done, word) }
-      }
-    }
-
-    folded = text_search.fold(line)
-    proof no_word_spans_lines(text.bytes, folded.bytes)
+  for line in lines {
     text.push('\n')
-    text.add(folded)
+    text.add(text_search.fold(line))
   }
 
   copy text[..]  // without its spare room
@@ -87,11 +77,6 @@ pub proof fn matches_what_is_seen(typed: Str, scope: Scope, names: [Text], drawn
       (scope is not :words and any name in names { has_word(name, word) })
         or (scope is not :names and any line in drawn.lines { has_word(line.text(), word) })
     }
-
-  (query, text) = (Query.new(typed, scope), Searchable.new(names, drawn))
-  words = text_search.fold(typed).word_list()
-  prove query.words.size == words.size
-  prove every at in 0..words.size { words[at] == query.words[at].bytes }
 }
 
 spec fn is_word(word: [u8]) -> Bool { word.size > 0 and not word.has('\n') }

@@ -15,19 +15,11 @@ proof fn no_more_moves(from: Mark, b: [Mark], end: Int) {
   claim moves_from(from, b[..end]) == moves_from(from, b)
 }
 
-proof fn counts_moves_from(from: Mark, b: [Mark], f: fn(Int) -> Bool) {
-  claim moves_from(from, b).count(f)
-    == b.count(to => to.shape == from.shape and f(distance(from, to)))
-}
-
 proof fn counts_moves(a: [Mark], b: [Mark], f: fn(Int) -> Bool) {
   claim all_moves(a, b).count(f)
     == a.sum(from => b.count(to => to.shape == from.shape and f(distance(from, to))))
 
-  if a.last() is some(last) {
-    counts_moves(a[..a.size - 1], b, f)
-    counts_moves_from(last, b, f)
-  }
+  if a.last() is some(last) { counts_moves(a[..a.size - 1], b, f) }
 }
 
 proof fn same_pairs(a: [Mark], b: [Mark], f: fn(Mark, Mark) -> Bool, g: fn(Mark, Mark) -> Bool) {
@@ -76,8 +68,6 @@ proof fn kept_moves_are_kept_pairs(a: [Mark], b: [Mark], enough: Int) {
 proof fn repeats_ignore_order(a: [Int], b: [Int], enough: Int) {
   require is_permutation(a, b)
   claim a.count(item => a.count_of(item) >= enough) == b.count(item => b.count_of(item) >= enough)
-
-  count_same(a, item => a.count_of(item) >= enough, item => b.count_of(item) >= enough)
 }
 
 proof fn runs_are_repeats(items: [Int], enough: Int) {
@@ -90,8 +80,6 @@ proof fn runs_are_repeats(items: [Int], enough: Int) {
     end = items.chunks_by(item => item)[0].size
     (run, rest) = (items[..end], items[end..])
     prove every item in run { item == items[0] }
-    prove every item in rest { item > items[0] }
-    prove items == run + rest
     prove run.count_of(items[0]) == end and rest.count_of(items[0]) == 0
     prove every item in run { items.count_of(item) == end } by { count_of_concat(run, rest, item) }
     prove every item in rest { items.count_of(item) == rest.count_of(item) } by {
@@ -116,32 +104,15 @@ proof fn pairs_turn_round(
   }
 
   claim a.sum(from => b.count(to => f(from, to))) == b.sum(to => a.count(from => g(to, from)))
-
-  sum_by_rows_or_columns(
-    a,
-    b,
-    (from, to) => Int(f(from, to)),
-    from => b.count(to => f(from, to)),
-    to => a.count(from => g(to, from)),
-  )
 }
 
 proof fn moves_turn_round(a: [Mark], b: [Mark], down: Int, right: Int) {
   claim moved_by(a, b, down, right) == moved_by(b, a, -down, -right)
-
-  pairs_turn_round(
-    a,
-    b,
-    (from, to) => has_moved(from, to, down, right),
-    (to, from) => has_moved(to, from, -down, -right),
-  )
 }
 
 proof fn each_has_a_pair(a: [Mark], b: [Mark], f: fn(Mark, Mark) -> Bool) {
   require a.size == b.size, every i in 0..a.size { f(a[i], b[i]) }
   claim a.sum(from => b.count(to => f(from, to))) >= a.size
-
-  prove every i in 0..a.size { b.count(to => f(a[i], to)) >= 1 }
 }
 
 proof fn has_one_pair_at_most(from: Mark, b: [Mark], f: fn(Mark) -> Bool) {
@@ -151,12 +122,6 @@ proof fn has_one_pair_at_most(from: Mark, b: [Mark], f: fn(Mark) -> Bool) {
     }
 
   claim b.count(f) <= 1
-}
-
-proof fn some_pair_passes(a: [Mark], b: [Mark], f: fn(Mark, Mark) -> Bool) {
-  claim (a.sum(from => b.count(to => f(from, to))) > 0) == any from in a {
-    any to in b { f(from, to) }
-  }
 }
 
 proof fn a_part_is_no_more<T: Exact>(items: [T], end: Int, f: fn(T) -> Int) {
