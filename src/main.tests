@@ -59,6 +59,11 @@ test "it says so if there's no such folder" {
   expect main() == 1 and Log.lines == [`gallery: "nowhere": no such file or folder`]
 }
 
+test "it needs a folder" {
+  Env.arguments = []
+  expect main() == 2
+}
+
 test "subfolders are searched, and hidden files aren't" {
   run_as_written()
   for name in ["1994/logon", ".listing", ".git/config", "1994/.backup"] {

@@ -68,6 +68,7 @@ test "a tall picture scrolls, and stops at its ends" {
   expect visit.rows_after(up) == ("line 38", "line 59")
   expect visit.press("").contains("row 38 of 60")
   expect visit.rows_after("{home}\x1b[<65;5;5M") == ("line 4", "line 25")  // the wheel
+  expect visit.rows_after("\x1b[<64;5;5M") == ("line 1", "line 22")
 }
 
 test "a terminal that grows shows more of the picture" {
@@ -155,6 +156,23 @@ test "after typing, the keys choose among the matches, and the filter outlasts a
 test "all of the keys fit an ordinary terminal" {
   var visit = three_boards()
   expect visit.press("/owl\r").trim().ends_with("q quit")
+}
+
+test "q quits from the list of files" {
+  var visit = three_boards()
+  _ = visit.press("fq")
+  expect visit.session.has_quit()
+}
+
+test "a blank picture says so when it's opened" {
+  var visit = Visit([("a.ans", "gone\x1b[2J")])
+  expect visit.press("\r").lines()[0].words().list() == ["a.ans", "blank"]
+}
+
+test "each tile has its own picture's preview, after filtering too" {
+  var visit = Visit([("a", "\x1b[41m "), ("b", "\x1b[41m  "), ("c", "\x1b[41m   ")])
+  expect visit.press("").lines()[3].replace("║", " ").words().list() == ["▀", "▀▀", "▀▀▀"]
+  expect visit.press("/c").lines()[3].replace("║", " ").words().list() == ["▀▀▀"]
 }
 
 test "an empty folder says so" {
