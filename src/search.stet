@@ -54,6 +54,7 @@ pub type Query { words: List<Text>, scope: Scope }
   claim every word in @words { is_word(word.bytes) }
 
 pub fn Query.new(typed: Str, scope: Scope) -> Query {
+  claim terminates
   claim result.scope == scope
   claim result.words.map(word => word.bytes) == text_search.fold(typed).word_list()
 
