@@ -12,6 +12,8 @@ const page_down = "\x1b[6~"
 const home = "\x1b[H"
 const end = "\x1b[F"
 const escape = "\x1b"
+const shift_tab = "\x1b[Z"
+const click_on_second_tile = "\x1b[<0;30;6M\x1b[<0;30;6m"
 
 type Visit { shown: Gallery, state: App, session: ui.Session }
 
@@ -151,6 +153,13 @@ test "after typing, the keys choose among the matches, and the filter outlasts a
   expect visit.rows_after("/owl{each("\r", down)}{right}\r").0 == "The Owl's rival"
   expect visit.tiles_after(escape) == "owl.ans hawk.ans"
   expect visit.tiles_after("/ quiet") == "owl.ans"
+}
+
+test "a click on a tile, or Shift-Tab, ends the typing" {
+  var visit = three_boards()
+  (keys, chosen) = each((click_on_second_tile, "The Owl's rival"), (shift_tab, "Quiet nights"))
+  _ = visit.press("/owl{keys}")
+  expect visit.rows_after("\r").0 == chosen
 }
 
 test "all of the keys fit an ordinary terminal" {
