@@ -310,6 +310,22 @@ test "any keys work at any size, and Esc leads back to the front page" (
   expect visit.tiles_after("").contains("cove.ans") and visit.state.pages.is_empty()
 }
 
+test "whatever is pressed or clicked, q then quits or is typed into the filter" (seed: u64) {
+  var rng = random.new(seed), visit = owl_through_the_years()
+  for _ in 0..1 + rng.below(12) {
+    _ = visit.frame()
+    events = visit.session.active_events().filter(event => event != :key(:char('q'), :plain))
+    match rng.below(6) {
+      0 => visit.session.send_keys("/")
+      1 => visit.session.send_keys(shift_tab)
+      else => visit.session.send_event(events[rng.below(events.size)])
+    }
+  }
+
+  screen = visit.press("q")
+  expect visit.session.has_quit() != (screen.contains("Filter:") and screen.lines()[1].has('q'))
+}
+
 // The first four are reworkings of one another, with different percentages.
 const boards = [
   ("ox.ans", "Welcome to the Night Owl\nCall 555-0134\nYour sysop is Ann"),
