@@ -116,6 +116,7 @@ fn filter_bar(shown: Gallery, edit state: App) {
     if state.is_typing {
       ui.autofocus("filter")
       if ui.text_input("filter", edit filter.typed) { state.is_typing = false }
+      if has_lost_focus("filter") { state.is_typing = false }
     } else {
       ui.label(filter.typed, width: :fill)
     }
@@ -134,6 +135,12 @@ fn filter_bar(shown: Gallery, edit state: App) {
   }
 
   if filter != state.filter { state.set_filter(shown, filter) }
+}
+
+// A click or Shift-Tab can move the focus. A control has none yet in the pass that first draws it.
+fn has_lost_focus(name: Str) -> Bool {
+  has_focus = ui.has_focus(name)
+  ui.has_changed("focus of {name}", "{has_focus}") and not has_focus
 }
 
 // Lays out `count` tiles, and returns the position of the one that's now selected.
