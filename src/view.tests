@@ -254,6 +254,12 @@ test "a logo with new words is a reworking when it's recolored and moved too" {
   expect list_each_other(screens.file(under_logo(old_text)), b) == (true, true)
 }
 
+test "a logo is a reworking when it's recolored black on a colored screen" {
+  black_on_cyan = "\x1b[30;46m\x1b[2J"
+  b = screens.file(each(logo, under_logo(new_text)), black_on_cyan)
+  expect list_each_other(screens.file(under_logo(old_text)), b) == (true, true)
+}
+
 test "a recolored copy comes before one with new words" {
   var visit = Visit.of_bytes([
     ("a.ans", screens.file(under_logo(old_text))),
