@@ -88,6 +88,26 @@ test "screens are reworkings exactly when they have the same logo, whatever the 
   expect shown.all_reworkings() == [[2], [3], [0], [1]]
 }
 
+// The background fills each row, since black on the bare screen can't be seen.
+fn in_colors(screen: [u8], color: Int, background: Int) -> List<u8> {
+  concat([
+    "\x1b[3{color};4{background}m\x1b[K",
+    screen.replace(screens.red, "").replace("\n", "\n\x1b[K"),
+  ])
+}
+
+test "the logo decides, whatever color it's in and whatever color it's on" (seed: u64) {
+  var rng = random.new(seed)
+  style = each(Style.blocks, :shades, :lines)
+  (ours, theirs) = (random_logo(edit rng, style), random_logo(edit rng, style))
+  shown = gallery_of([ours, theirs, ours, theirs].map(logo => {
+    color = rng.below(8)
+    in_colors(random_screen(edit rng, logo), color, background: (color + 1 + rng.below(7)) % 8)
+  }))
+
+  expect shown.all_reworkings() == [[2], [3], [0], [1]]
+}
+
 test "the same boxes and ruled lines don't make other words a reworking" {
   border = each("╔═╗║╚═╝", "┌─┐│└─┘", "█▀███▄█", "███████", "░░░░░░░")
   rule = each("─".repeat(70), "█".repeat(70), "▄▀".repeat(35), "░▒▓{"█".repeat(64)}▓▒░")
