@@ -36,8 +36,8 @@ pub fn Artwork.new(drawn: Grid) -> Artwork {
     above = padded(drawn.cells(line.row - 1), width)
     level = padded(line.cells, width)
     below = padded(drawn.cells(line.row + 1), width)
-    for column, cell in line.cells {
-      if not cp437.is_line_or_block(cell.code) { continue }
+    for column in 0..line.cells.size {
+      if not cp437.is_line_or_block(level[reach + column].code) { continue }
       end = column + span
       spot = Spot { rows: [above[column..end], level[column..end], below[column..end]] }
       shape = spot.corner_shape() else continue
@@ -66,8 +66,28 @@ fn with_few_repeats(corners: [Mark]) -> List<Mark> {
 fn padded(cells: [Cell], width: Size) -> List<Cell> {
   var row = List.filled(reach, grid.blank)
   row.extend(cells)
+  restore_black_blocks(edit row[reach..])
   row.grow_to(width + 2 * reach, grid.blank)
   row
+}
+
+// A grid keeps a black block as a blank, but it shows as a hole in a colored background. So the
+// blanks count as blocks if there's such a background on their right, and on their left unless
+// that's the edge. Other blocks hide the background, so they decide nothing.
+fn restore_black_blocks(edit row: [Cell]) {
+  var hole_start: Size? = 0
+  for column in 0..row.size {
+    cell = row[column]
+    if cell == grid.blank or cell.code == cp437.full_block { continue }
+    is_on_color = cell.background != grid.black
+    if is_on_color and hole_start is some(start) {
+      for at in start..column {
+        if row[at] == grid.blank { row[at] = grid.black_block }
+      }
+    }
+
+    hole_start = if is_on_color { column + 1 } else { none }
+  }
 }
 
 // The three rows around a line or block character, which is in their middle.
@@ -90,11 +110,16 @@ fn Spot.corner_shape(self) -> u32? {
   middle = @at(0, 0)
 
   // Inside an area of one character, the artwork is where the color changes.
-  if sides.all(((down, right)) => @at(down, right).code == middle.code) {
+  if sides.all(((down, right)) => has_character_of(middle, @at(down, right))) {
     @shape_by(cell => cell == middle)
   } else {
-    @shape_by(cell => cell.code == middle.code)
+    @shape_by(cell => has_character_of(middle, cell))
   }
+}
+
+// A black block may only be a gap, so it doesn't change the shapes of the blocks that were kept.
+fn has_character_of(middle: Cell, cell: Cell) -> Bool {
+  cell.code == middle.code and (cell != grid.black_block or middle == grid.black_block)
 }
 
 fn Spot.shape_by(self, is_same: fn(Cell) -> Bool) -> u32? {

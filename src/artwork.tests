@@ -72,6 +72,18 @@ test "a logo in many colors is known in one" {
   expect share_artwork(striped, logo)
 }
 
+test "black blocks have the corners of any others, where a background shows them" {
+  expect artwork_of(["\x1b[30;46m\x1b[2J"] + logo) == artwork_of([""] + logo)
+  expect artwork_of(["\x1b[30m"] + logo).corners.size == 0
+}
+
+test "the black around a colored box isn't enough, even with a shadow" {
+  rows = boxed(old_text, 66).map(row => "\x1b[0m    \x1b[44m{row}\x1b[40m  \x1b[46m    ")
+
+  // The margin has four, the shadow has four, and the box's sides end beside them.
+  expect artwork_of(rows).corners.size == 12
+}
+
 test "only the first 16 corners of each shape count" {
   count = each(15, 16, 17, 40)
   slab: List<Text> = ["███", "███", ""]

@@ -17,6 +17,9 @@ pub type Cell { pub readonly code: u8, pub readonly color: Color, pub readonly b
 
 pub const blank = Cell { code: cp437.space, color: black, background: black }
 
+// This looks just like a blank, so `Cell.new` never makes one.
+pub const black_block = Cell { code: cp437.full_block, color: black, background: black }
+
 // Drops what can't be seen: a space's own color, the background behind a full block, and a
 // character that has its background's color.
 pub fn Cell.new(code: u8, color: Color, background: Color) -> Cell {
