@@ -12,9 +12,9 @@ const screen_count = 5000
 const blocks: [u8; 7] = [0x20, 0xb0, 0xb1, 0xb2, 0xdb, 0xdc, 0xdf]
 
 // Plays the program's output on `screen`, which is a terminal emulator, until that shows `text`.
-fn wait_for(terminal: net.Conn, edit screen: tui.Pane, text: Str) {
+fn wait_for(terminal: net.Conn, edit screen: tui.Pane, text: Str, limit: Duration) {
   while not screen.frame(0).text().contains(text) {
-    output = tasks.limit_waits(60s, () => terminal.next()) catch _ { none }
+    output = tasks.limit_waits(limit, () => terminal.next()) catch _ { none }
     _ = screen.push(output else panic("it didn't show {text}, but {screen.frame(0).text()}"))
   }
 }
@@ -31,10 +31,10 @@ fn welcome_screen(number: Int) -> List<u8> {
   bytes
 }
 
-// Returns 200 rows of random letters.
-fn long_text(seed: u64) -> List<u8> {
+// Returns full rows of random letters.
+fn long_text(seed: u64, rows: Size = 200) -> List<u8> {
   var rng = random.new(seed)
-  List.filled_by(200 * 80, _ => 'a' + u8(rng.below(26)))
+  List.filled_by(rows * 80, _ => 'a' + u8(rng.below(26)))
 }
 
 fn save(name: Str, bytes: [u8]) { io.save("art/{name}.ans", bytes, durable: false) }
@@ -45,6 +45,7 @@ fn fill_folder() {
   save("spare", welcome_screen(1234))
   save("winter", concat([welcome_screen(1234), "\x1b[9;30H Merry Christmas "]))
   save("wordy", concat([welcome_screen(77), "\n", long_text(1)]))
+  save("allfiles", long_text(4, rows: 50_000))
 
   save("clears", "\x1b[44m{"\x1b[2J".repeat(100_000)}")
   save("erases", "x\n".repeat(100_000) + "\x1b[A\x1b[J".repeat(50_000))
@@ -73,8 +74,8 @@ fn main() {
   :started(child) = exec.start("{program} art", options) else panic("it didn't start")
   terminal = Exec.stream(child, :input) else panic("it has no terminal")
   var screen = tui.Pane.new(80, 24, 0)
+  wait_for(terminal, edit screen, "5,010 pictures in 5,011 files, 1 left out", limit: 60s)
   steps = [
-    ("", "5,009 pictures in 5,010 files, 1 left out"),
     ("/bedrock\r\r\x1b[F", "row 1966049981 of 1966050002"),
     ("\x1b", "1 match in"),
     ("/\x15node1234x\r", "2 matches in"),
@@ -89,11 +90,14 @@ fn main() {
     ("\x1b", "2 matches in"),
     ("/\x15checks1\rr", "Reworkings of checks1.ans"),
     ("", "1 found"),
+    ("\x1b", "1 match in"),
+    ("/\x15allfiles\rr", "Reworkings of allfiles.ans"),
+    ("", "0 found"),
   ]
 
   for (keys, expected) in steps {
     terminal.add(keys.bytes)
-    wait_for(terminal, edit screen, expected)
+    wait_for(terminal, edit screen, expected, limit: 10s)
   }
 
   terminal.add("q".bytes)
