@@ -1,4 +1,5 @@
 import random
+import tasks
 import ./screen_file
 import ./screens { Stroke }
 
@@ -187,4 +188,24 @@ test "a copy on a colored screen is a reworking" (seed: u64) {
   repainted =
     concat(["\x1b[44m\x1b[2J", screens.painted(on_blue, down: rng.below(5), right: rng.below(30))])
   expect listed_likeness(screens.painted(original), repainted).size == 2
+}
+
+// Returns rows of 80 characters, drawn from `glyphs`.
+fn noise(edit rng: random.Rng, glyphs: Str, rows: Size) -> List<u8> {
+  codes = screens.file([copy glyphs])
+  List.filled_by(rows * 80, _ => codes[rng.below(codes.size)])
+}
+
+// Letters have many patches, blocks have many corners, and shades have both. Reading the large
+// picture again for each small one would take several seconds.
+test "finding reworkings is quick, however much larger one picture is than the rest" {
+  set_time_limit(120s)
+  var rng = random.new(1)
+  glyphs = each("abcdefgh", "█ ", "░▒▓█▄▀ ")
+  sources = List.filled_by(4000, at => noise(edit rng, glyphs, if at == 0 { 12_000 } else { 2 }))
+  shown = gallery_of(sources)
+  limits = tasks.Limits { cpu: :total(1s) }
+  for id in shown.matching(Query.new("", :names))[..2] {
+    _ = tasks.isolated(limits: limits, () => shown.reworkings(id))
+  }
 }
