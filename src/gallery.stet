@@ -137,8 +137,9 @@ pub fn Gallery.reworkings(self, original: PictureId) -> List<Reworking> {
     }
 
     if id == original { continue }
-    share = likeness.between(chosen.fingerprint, picture.fingerprint)
-    if share >= min_likeness or artwork.is_shared(chosen.artwork, picture.artwork) {
+    is_alike = likeness.is_at_least(chosen.fingerprint, picture.fingerprint, min_likeness)
+    if is_alike or artwork.is_shared(chosen.artwork, picture.artwork) {
+      share = likeness.between(chosen.fingerprint, picture.fingerprint)
       reworkings.push(Reworking { picture: id, likeness: share })
     }
   }

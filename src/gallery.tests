@@ -206,6 +206,6 @@ test "finding reworkings is quick, however much larger one picture is than the r
   shown = gallery_of(sources)
   limits = tasks.Limits { cpu: :total(1s) }
   for id in shown.matching(Query.new("", :names))[..2] {
-    _ = tasks.isolated(limits: limits, () => shown.reworkings(id))
+    expect tasks.isolated(limits: limits, () => shown.reworkings(id)) == []
   }
 }

@@ -100,7 +100,16 @@ pub fn between(a: Fingerprint, b: Fingerprint) -> Percent {
   if share == 100 and a.text_checksum != b.text_checksum { 99 } else { share }
 }
 
-// The same with no sorting or merging. It spells out the limit, so that a change to that shows.
+pub fn is_at_least(a: Fingerprint, b: Fingerprint, share: Percent) -> Bool {
+  claim result == (plain_likeness(a, b) >= share)
+
+  // Their sizes may settle it, since they have no more in common than all of the smaller one.
+  (mine, theirs) = (a.patches.size, b.patches.size)
+  proof marks.no_mark_is_kept_twice(a.patches, b.patches, min(16, min(mine, theirs)))
+  200 * min(mine, theirs) >= share * (mine + theirs) and between(a, b) >= share
+}
+
+// `between` with no sorting or merging. It spells out the limit, so that a change to that shows.
 pub spec fn plain_likeness(a: Fingerprint, b: Fingerprint) -> Int {
   (mine, theirs) = (a.patches.size, b.patches.size)
   kept = marks.plain_count_kept(a.patches, b.patches, min(16, min(mine, theirs)))

@@ -9,6 +9,9 @@ pub data Mark { shape: u32, row: i32, column: i16 }
 // Rows are so far apart in this number that two places' difference stands for just one move.
 const row_step = 1 << 17
 
+// Once a list is this many times as long as the other, it's quicker to search it than to read it.
+const lopsided_ratio = 16
+
 fn Mark.place(self) -> Int { Int(@row) * row_step + @column }
 
 pub spec fn are_sorted(marks: [Mark]) -> Bool {
@@ -47,8 +50,11 @@ pub fn count_kept(a: [Mark], b: [Mark], enough: Size) -> Size {
   proved require are_sorted(a) and are_sorted(b)
   claim result == plain_count_kept(a, b, enough)
 
-  found = moves(a, b)
-  proof kept_moves_are_kept_pairs(a, b, enough)
+  // One picture is compared with thousands, so only the smaller of the two is read in full.
+  (fewer, more) = if a.size <= b.size { (a, b) } else { (b, a) }
+  found = moves(fewer, more)
+  proof kept_moves_are_kept_pairs(fewer, more, enough)
+  proof is_the_same_both_ways(a, b, enough)
   count_repeated(found, enough)
 }
 
@@ -57,6 +63,7 @@ fn moves(a: [Mark], b: [Mark]) -> List<Int> {
   proved require are_sorted(a) and are_sorted(b)
   claim result == all_moves(a, b)
 
+  is_lopsided = b.size / lopsided_ratio > a.size
   var found = List<Int>(), in_a = 0, in_b = 0
   while in_a < a.size and in_b < b.size {
     invariant found == all_moves(a[..in_a], b)
@@ -66,6 +73,9 @@ fn moves(a: [Mark], b: [Mark]) -> List<Int> {
     if from.shape == to.shape { add_moves(edit found, from, b, in_b) }
     if from.shape <= to.shape { in_a += 1 }
     if to.shape < from.shape { in_b += 1 }
+    if is_lopsided and to.shape < from.shape {
+      in_b = b.partition_point(mark => mark.shape < from.shape)
+    }
   }
 
   prove every i in in_a..a.size { moves_from(a[i], b) == [] }
