@@ -112,6 +112,14 @@ test "a file that's too large to be a screen is reported, and the rest is shown"
   expect Stderr.bytes.starts_with("gallery: left out \"art/disk.img\": ")
 }
 
+test "so is a small file that would draw an enormous picture" {
+  run_as_written()
+  Fs.write_file("art/stripes.ans", "\x1b[44m{"\x1b[K\n\n".repeat(100_001)}")
+  contents = folder.load("art")
+  expect contents.files.map(file => file.name) == ["welcome.ans"]
+  expect contents.problems.size == 1 and "{contents.problems[0]}".contains("stripes.ans")
+}
+
 type Entry = screen(u8) | hidden | link | denied
 type Place = List<Bool> where it.size <= 3
 
