@@ -50,6 +50,9 @@ pub fn Cell.glyph(self) -> Char {
 // The PC's text modes kept their width in one byte.
 pub const max_width = 255
 
+// That's 4,000 screenfuls. A few bytes can paint a whole row, so a file's size is no limit.
+pub const max_lines = 100_000
+
 pub const max_row = (1 << 31) - 1
 pub type Row = Int where 0 <= it <= max_row
 
@@ -68,7 +71,9 @@ pub fn Line.text(self) -> Text {
 // cursor down by thousands of them.
 pub type Grid { pub readonly lines: List<Line> }
   claim every line in @lines { line.cells.last() is some(cell) and cell != blank }
-  claim every line in @lines { line.cells.size <= max_width }
+
+  // No picture is so large that it could use up the memory.
+  claim @lines.size <= max_lines and every line in @lines { line.cells.size <= max_width }
   claim every i in 0..@lines.size {
     every j in 0..i { @lines[j].row < @lines[i].row }
   }
