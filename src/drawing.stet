@@ -33,6 +33,9 @@ spec fn Canvas.at(self, row: Row, column: Size) -> Cell {
   @rows.get(row)?.get(column) else grid.blank
 }
 
+// The file used more rows at once than a grid can have.
+pub data TooLarge {}
+
 pub fn draw(bytes: [u8], mode: Mode = Mode {}) -> Grid {
   claim terminates
 
@@ -41,6 +44,7 @@ pub fn draw(bytes: [u8], mode: Mode = Mode {}) -> Grid {
   while at < bytes.size {
     token = escapes.token_at(bytes, at)
     canvas.apply(token.command)
+    if canvas.rows.size > grid.max_lines { fail TooLarge {} }
     at = token.end
   }
 

@@ -4,8 +4,8 @@ import io
 import ./groups { DrawnFile }
 import ./screen_file
 
-// A file can take a thousand times its size to draw and compare, so a stray disk image could use up
-// all the memory. This much would have taken hours to arrive at 2400 baud.
+// A stray disk image could use up all the memory. This much would have taken hours to arrive at
+// 2400 baud.
 const max_file_bytes = 4_000_000
 
 // `problems` has a message for each file or subfolder that had to be left out.
@@ -41,7 +41,8 @@ fn find_files(top: io.Folder, edit problems: List<Text>) -> List<Text> {
 
 fn draw_file(top: io.Folder, name: Str) -> Outcome {
   bytes = top.read(name, max_bytes: max_file_bytes) catch e { return :unreadable("{e}") }
-  :drawn(DrawnFile { name, grid: screen_file.draw(bytes) })
+  grid = screen_file.draw(bytes) catch _ { return :unreadable("{top.error(name, :too_large)}") }
+  :drawn(DrawnFile { name, grid })
 }
 
 // Draws the files in the folder and below it. It fails only if the folder itself can't be read.

@@ -95,7 +95,7 @@ pub proof fn equal_if_they_look_the_same(a: Grid, b: Grid) {
 }
 
 pub fn Grid.new(rows: SortedMap<Row, List<Cell>>) -> Grid {
-  proved require rows.is_valid()
+  proved require rows.is_valid() and rows.size <= max_lines
   proved require every row: Row { (rows.get(row)?.size else 0) <= max_width }
   claim every row: Row {
     every column: Size {
@@ -105,10 +105,11 @@ pub fn Grid.new(rows: SortedMap<Row, List<Cell>>) -> Grid {
 
   var lines = List<Line>()
   proof rows.is_ascending_when_valid()
+  proof rows.size_counts_entries()
   spec all = rows.entries()
   for at, entry in rows.iter() {
     invariant _rest.is_valid() and not _rest.is_reversed()
-    invariant at <= all.size and identical(_rest.entries(), all[at..])
+    invariant lines.size <= at <= all.size and identical(_rest.entries(), all[at..])
     invariant every i in 0..lines.size {
       every j in 0..i { lines[j].row < lines[i].row }
     }

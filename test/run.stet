@@ -55,9 +55,13 @@ fn fill_folder() {
   save("checks2", concat([checks, long_text(3)]))
   save("unfinished", "\x1b]\x1b[\"\x1b[M".repeat(100_000))
 
-  // The first is the largest file that's drawn, and the second is left out.
+  // These are the largest file and the tallest picture that are drawn.
   save("largest", "word ".repeat(800_000))
+  save("tallest", "\x1b[44m{"\x1b[K\n\n".repeat(100_000)}")
+
+  // These are left out.
   io.open_to_write("art/disk.img", durable: false).resize(100_000_000)
+  save("stripes", "\x1b[44m{"\x1b[K\n\n".repeat(799_000)}")
 }
 
 fn main() {
@@ -74,7 +78,7 @@ fn main() {
   :started(child) = exec.start("{program} art", options) else panic("it didn't start")
   terminal = Exec.stream(child, :input) else panic("it has no terminal")
   var screen = tui.Pane.new(80, 24, 0)
-  wait_for(terminal, edit screen, "5,010 pictures in 5,011 files, 1 left out", limit: 60s)
+  wait_for(terminal, edit screen, "5,011 pictures in 5,012 files, 2 left out", limit: 60s)
   steps = [
     ("/bedrock\r\r\x1b[F", "row 1966049981 of 1966050002"),
     ("\x1b", "1 match in"),
