@@ -65,6 +65,9 @@ fn add_patches(edit patches: List<Mark>, lower_row: Size, upper: [Cell], lower: 
     }
 
     hash = hash_of(cells) else continue
+
+    // Only a shape's first place is kept, and a painted row has hundreds of one shape.
+    if patches.last()?.shape == hash { continue }
     patches.push(Mark { shape: hash, row: i32(lower_row - 1), column: i16(column) })
   }
 }
