@@ -42,6 +42,10 @@ test "a copy that was saved as UTF-8 is the same picture" {
   expect draw("{each("", "\u{feff}")}\x1b[31m╔═╗♥\u{a0}Café") == draw(original)
 }
 
+test "a no-break space is enough to show that a file is UTF-8" {
+  expect draw("Night\u{a0}Owl").text() == "Night Owl"
+}
+
 test "old art that happens to be valid UTF-8 is still old art" {
   expect draw([0xdb, 0xb2, 0xc4, 0xb0]).text() == "█▓─░"
 }
