@@ -42,6 +42,13 @@ test "a copy that was saved as UTF-8 is the same picture" {
   expect draw("{each("", "\u{feff}")}\x1b[31m╔═╗♥\u{a0}Café") == draw(original)
 }
 
+test "that holds for each of the PC's characters, even if it's the only one" {
+  code = u8(each(0x01..=0xff))
+  if not escapes.is_drawn(code) or code == end_of_text { return }
+  char = if code == 0xff { '\u{a0}' } else { cp437.glyph(code) }
+  expect draw("a{char}b") == draw(['a', code, 'b'])
+}
+
 test "a no-break space is enough to show that a file is UTF-8" {
   expect draw("Night\u{a0}Owl").text() == "Night Owl"
 }
