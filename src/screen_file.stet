@@ -39,7 +39,7 @@ pub fn draw(file: [u8]) -> Grid {
 // Old art can be valid UTF-8 by chance, as █▓ is, but it then spells characters that no PC had.
 fn was_saved_as_utf8(text: Str) -> Bool {
   text.starts_with(byte_order_mark)
-    or text.chars.any(char => Int(char) > 0x7f and cp437.code_of(char) is not none)
+    or text.chars.any(char => Int(char) > 0x7f and pc_code(char) is not none)
 }
 
 fn to_cp437(text: Str) -> List<u8> { text.char_list().map(char => byte_for(char)) }
@@ -49,8 +49,12 @@ fn byte_for(char: Char) -> u8 {
   claim Int(char) <= 0x7f or escapes.is_drawn(result)
 
   if Int(char) <= 0x7f { return u8(Int(char)) }
-  if char == no_break_space { return cp437.space }
-  if cp437.code_of(char) is some(code) and escapes.is_drawn(code) { code } else { '?' }
+  if pc_code(char) is some(code) and escapes.is_drawn(code) { code } else { '?' }
+}
+
+// The PC's last character is a no-break space, though it's shown as a plain one.
+fn pc_code(char: Char) -> u8? {
+  if char == no_break_space { 0xff } else { cp437.code_of(char) }
 }
 
 fn without_sauce(file: [u8]) -> ([u8], Mode) {
