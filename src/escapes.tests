@@ -42,6 +42,7 @@ test "an unknown code is skipped whole" {
     "\x1b_Gf=24;AAAA\x1b\\",
     "\x1b[0;59;\"format c:\";13p",
     "\x1b[\"a\";\"del *.*\"p",
+    "\x1b[0;59;'del *.*';13p",
     "\x1b[MFT120L8O3CDE#\x0e",
     "\x1b[M",
     "\x07",
