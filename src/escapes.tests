@@ -51,6 +51,26 @@ test "an unknown code is skipped whole" {
   expect commands("a{code}b") == [:put('a'), :put('b')]
 }
 
+type Printable = u8 where ' ' <= it <= '~'
+type Parameter = number(u8) | quoted(is_single: Bool, List<Printable>)
+
+fn Parameter.bytes(self) -> List<u8> {
+  match self {
+    :number(number) => copy "{number}".bytes
+    :quoted(is_single, text) => {
+      quote = if is_single { "'" } else { "\"" }
+      concat([quote, text.map(byte => u8(byte)).replace(quote, ""), quote])
+    }
+  }
+}
+
+test "a code that gives a key new text is skipped whole, whatever the text" (
+  parameters: List<Parameter>,
+) {
+  code = concat(["\x1b[", parameters.map(parameter => parameter.bytes()).join(";"), "p"])
+  expect commands(concat(["a", code, "'\""])) == [:put('a'), :put('\''), :put('"')]
+}
+
 test "a code that's cut short takes nothing else with it" {
   start = each("\x1b", "\x1b[", "\x1b[1;3", "\x1b(", "\x1b]0;title", "\x1b[1;\"")
   expect commands(start) == []
