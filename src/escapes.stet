@@ -116,12 +116,12 @@ fn end_of_parameters(bytes: [u8], start: Size) -> Size {
   claim start <= result <= bytes.size
 
   var at = bytes.skip(start, parameter_bytes)
-  while bytes.get(at) == '"' and (at == start or bytes[at - 1] == ';') {
+  while bytes.get(at) is some('"' | '\'') and (at == start or bytes[at - 1] == ';') {
     decreases bytes.size - at
 
-    quoted = bytes[at + 1..]
-    size = quoted.find_where(byte => byte is '"' | '\r' | '\n' | 0x1b) else break
-    if quoted[size] != '"' { break }
+    (quote, quoted) = (bytes[at], bytes[at + 1..])
+    size = quoted.find_where(byte => byte == quote or byte is '\r' | '\n' | 0x1b) else break
+    if quoted[size] != quote { break }
     at = bytes.skip(at + size + 2, parameter_bytes)
   }
 
