@@ -31,6 +31,10 @@ pub fn Cell.new(code: u8, color: Color, background: Color) -> Cell {
     result.code == code and result.color == color and result.background == background
   }
 
+  // So is the one color that fills a block or a space.
+  claim result.background == if code == cp437.full_block { color } else { background }
+  claim if code == cp437.full_block and color != black { result.code == code }
+
   if code == cp437.full_block {
     if color == black { blank } else { Cell { code, color, background: color } }
   } else if cp437.is_blank(code) or color == background {

@@ -62,6 +62,16 @@ fn brightened(color: Color, is_bright: Bool) -> Color {
 pub fn Pen.cell(self, code: u8) -> Cell {
   claim if @is_concealed { result.code == cp437.space }
 
+  // A letter in one color on another is kept, however bright either is.
+  claim if not @is_concealed and @color % 8 != @background % 8 and code is '!'..='~' {
+    result.code == code
+  }
+
+  // One in its background's color isn't, unless just one of the two has been brightened.
+  claim if @color == @background and @is_bold == (@is_blinking and @has_bright_backgrounds) {
+    result.code is cp437.space | cp437.full_block
+  }
+
   (front, back) = if @is_reversed { (@background, @color) } else { (@color, @background) }
   Cell.new(
     if @is_concealed { cp437.space } else { code },
