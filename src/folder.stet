@@ -8,10 +8,10 @@ import ./screen_file
 // 2400 baud.
 const max_file_bytes = 4_000_000
 
-// `problems` has a message for each file or subfolder that had to be left out.
-pub data Contents { files: List<DrawnFile>, problems: List<Text> }
+// `problems` has an error for each file or subfolder that had to be left out.
+pub data Contents { files: List<DrawnFile>, problems: List<io.Error> }
 
-type Outcome = drawn(DrawnFile) | unreadable(Text)
+type Outcome = drawn(DrawnFile) | unreadable(io.Error)
 
 fn visible_names(top: io.Folder, subfolder: Str) -> List<Text> {
   prefix = if subfolder.is_empty() { "" } else { "{subfolder}/" }
@@ -19,7 +19,7 @@ fn visible_names(top: io.Folder, subfolder: Str) -> List<Text> {
 }
 
 // This doesn't use `walk`, which gives up on a whole folder if one entry can't be looked up.
-fn find_files(top: io.Folder, edit problems: List<Text>) -> List<Text> {
+fn find_files(top: io.Folder, edit problems: List<io.Error>) -> List<Text> {
   var names = List<Text>(), waiting = visible_names(top, "")
   while waiting.pop() is some(name) {
     {
@@ -31,7 +31,7 @@ fn find_files(top: io.Folder, edit problems: List<Text>) -> List<Text> {
         else => fail top.error(name, :not_file)
       }
     } catch e {
-      problems.push("{e}")
+      problems.push(e)
     }
   }
 
@@ -40,15 +40,15 @@ fn find_files(top: io.Folder, edit problems: List<Text>) -> List<Text> {
 }
 
 fn draw_file(top: io.Folder, name: Str) -> Outcome {
-  bytes = top.read(name, max_bytes: max_file_bytes) catch e { return :unreadable("{e}") }
-  grid = screen_file.draw(bytes) catch _ { return :unreadable("{top.error(name, :too_large)}") }
+  bytes = top.read(name, max_bytes: max_file_bytes) catch e { return :unreadable(e) }
+  grid = screen_file.draw(bytes) catch _ { return :unreadable(top.error(name, :too_large)) }
   :drawn(DrawnFile { name, grid })
 }
 
 // Draws the files in the folder and below it. It fails only if the folder itself can't be read.
 pub fn load(path: Path) -> Contents {
   top = io.Folder.open_to_read(path)
-  var files = List<DrawnFile>(), problems = List<Text>()
+  var files = List<DrawnFile>(), problems = List<io.Error>()
   names = find_files(top, edit problems)
   for outcome in take cores.map(names, name => draw_file(top, name)) {
     match take outcome {

@@ -14,10 +14,10 @@ import ./view
 // The gallery never changes a file.
 claim never uses files except [files.read]
 
-// Only these libraries write to the terminal, and each makes other people's text safe to show.
+// Only these write to the terminal, and each makes other people's text safe to show.
 claim never uses Stdout except [ui.run, terminal.full_screen, cli.read, cli.report]
 claim never uses ScreenIo except [ui.run]
-claim never uses Log except [io.print_error, io.report, cli.report]
+claim never uses Log except [report_left_out, io.report, cli.report]
 
 // Browses the bulletin board screens in FOLDER and the folders below it.
 data Options { folder: cli.File }
@@ -42,11 +42,15 @@ fn run_on_screen(shown: Gallery) -> ui.Ending {
   ending
 }
 
+// `print_error` lets color codes and line breaks through, but an io.Error escapes those in its
+// path.
+fn report_left_out(problem: io.Error) { io.print_error("gallery: left out {problem}") }
+
 fn open_gallery(path: Path) -> Gallery {
   contents = folder.load(path)
 
   // These stay on the shell's screen, to be read after the gallery closes.
-  for problem in contents.problems { io.print_error("gallery: left out {problem}") }
+  for problem in contents.problems { report_left_out(problem) }
   Gallery.new(contents.files, left_out: contents.problems.size)
 }
 

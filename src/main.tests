@@ -91,7 +91,7 @@ test "a link isn't followed" {
   file_details.make_symlink("../private.txt", "art/link.ans")
   contents = folder.load("art")
   expect contents.files.size == 1 and contents.problems.size == 1
-  expect contents.problems[0].contains("link.ans")
+  expect contents.problems[0].path.contains("link.ans")
 }
 
 test "whatever the disk does, each file is either drawn or reported" {
@@ -99,7 +99,7 @@ test "whatever the disk does, each file is either drawn or reported" {
   contents = simulate(() => folder.load("art") catch _ { none }) else return
   for (name, text) in [("welcome.ans", "Welcome aboard"), ("goodbye.ans", "So long")] {
     is_drawn = contents.files.any(file => file.name == name and file.grid.text() == text)
-    expect is_drawn != contents.problems.any(problem => problem.contains(name))
+    expect is_drawn != contents.problems.any(problem => problem.path.contains(name))
   }
 }
 
@@ -117,7 +117,7 @@ test "so is a small file that would draw an enormous picture" {
   Fs.write_file("art/stripes.ans", "\x1b[44m{"\x1b[K\n\n".repeat(100_001)}")
   contents = folder.load("art")
   expect contents.files.map(file => file.name) == ["welcome.ans"]
-  expect contents.problems.size == 1 and "{contents.problems[0]}".contains("stripes.ans")
+  expect contents.problems.size == 1 and contents.problems[0].path.contains("stripes.ans")
 }
 
 type Entry = screen(u8) | hidden | link | denied
