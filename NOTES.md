@@ -1,9 +1,19 @@
 # Notes
 
 ## Open questions
-1. Is 4 MB enough for your largest screen? You said that every regular file is a screen, but one
-   that's larger than the memory, such as a stray disk image, crashed the gallery, against rule 2.
-   So a file of over 4,000,000 bytes is now left out and reported. The limit is `max_file_bytes`.
+1. Are 4 MB and 100,000 rows enough for your largest screen? You said that every regular file is a
+   screen, but a larger one could use up the memory, against rule 2. So it's left out and reported.
+   The limits are `max_file_bytes` and `max_lines`.
+2. Is ten seconds a hang? A 4 MB file that does nothing but clear the screen to a color delays the
+   opening by that long, and a few hundred files made to waste memory could still use it all. Lower
+   limits would cut both, and leave out more files. Today no limit covers the folder as a whole.
+3. Should rule 6 cover screens with next to nothing on them? "Closed" isn't listed for "Closed for
+   repairs", since they share 14 patches and a part needs 16. Nor is a logo of fewer than 24 corners
+   that's recolored black, unless it keeps its words. Lower limits would list them, along with more
+   unrelated screens, and would change some of today's figures.
+4. Does anyone use a terminal with only 16 colors? It shows brown as red, so brown writing on red
+   can't be read there, though a search finds it. The alternative is to use that terminal's own
+   yellow. With 256 colors or more, all 16 of the PC's are distinct.
 
 ## Rules that must always hold
 1. Nothing in a file, or in its name, can give orders to my terminal.
@@ -61,7 +71,8 @@ Comparing and showing
 - Reworkings come from the whole gallery, whatever the filter.
 - Artwork is the characters from ░ to ▀ (0xB0 to 0xDF), and not letters, ■ or colored spaces.
 - A black █ looks like a blank. So a black gap counts as █ in artwork if it has a colored background
-  on both sides, or runs from the left edge to one. It adds nothing to the "% alike".
+  on both sides, or runs from the left edge to one. It adds nothing to the "% alike". Where just part
+  of a logo turns black, the other parts lose their corners near it.
 - A corner is a character where a stroke ends or turns. A loose speck or dash has none, and nor does
   the end of a row of eight ─ or ═. Inside an area of one character, the colors make the corners.
 - A corner is still in place if it has moved with the others, and its character is laid out as
