@@ -81,10 +81,8 @@ proof fn runs_are_repeats(items: [Int], enough: Int) {
     (run, rest) = (items[..end], items[end..])
     prove every item in run { item == items[0] }
     prove run.count_of(items[0]) == end and rest.count_of(items[0]) == 0
-    prove every item in run { items.count_of(item) == end } by { count_of_concat(run, rest, item) }
-    prove every item in rest { items.count_of(item) == rest.count_of(item) } by {
-      count_of_concat(run, rest, item)
-    }
+    prove every item in run { items.count_of(item) == end }
+    prove every item in rest { items.count_of(item) == rest.count_of(item) }
 
     runs_are_repeats(rest, enough)
     count_join(run, rest, item => items.count_of(item) >= enough)
