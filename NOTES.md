@@ -71,8 +71,8 @@ Comparing and showing
 - Reworkings come from the whole gallery, whatever the filter.
 - Artwork is the characters from ░ to ▀ (0xB0 to 0xDF), and not letters, ■ or colored spaces.
 - A black █ looks like a blank. So a black gap counts as █ in artwork if it has a colored background
-  on both sides, or runs from the left edge to one. It adds nothing to the "% alike". Where just part
-  of a logo turns black, the other parts lose their corners near it.
+  on both sides, or runs from the left edge to one. It adds nothing to the "% alike". Where just
+  part of a logo turns black, the other parts lose their corners near it.
 - A corner is a character where a stroke ends or turns. A loose speck or dash has none, and nor does
   the end of a row of eight ─ or ═. Inside an area of one character, the colors make the corners.
 - A corner is still in place if it has moved with the others, and its character is laid out as
