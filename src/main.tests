@@ -22,12 +22,14 @@ with Env = FakeEnv { vars: Map(), arguments: ["art"] },
   Stdout, Console = FakeStdout.new(),
   Terminal = FakeTerminal.new()
 
-// Returns what the terminal showed just before the gallery closed.
-fn last_screen() -> Text {
+// Returns the terminal as it was just before the gallery closed.
+fn last_pane() -> tui.Pane {
   var pane = tui.Pane.new(80, 24, 0)
   _ = pane.push(Stdout.out.cut_bytes("\x1b[?1049l").0)
-  pane.frame(0).text()
+  pane
 }
+
+fn last_screen() -> Text { last_pane().frame(0).text() }
 
 test "q quits, and the terminal is put back" {
   run_as_written()  // If the q were lost, the program would rightly keep running.
@@ -259,4 +261,36 @@ test "nor does the name of a folder that can't be read" (name: Pieces) {
   Stdin.after(1s, "q")
   expect main() == 0
   expect_no_orders(error_lines: 1)
+}
+
+data ShownCell { glyph: Char, color: tui.Color, background: tui.Color }
+
+// Runs the gallery, types the keys and quits. Returns the rows that the terminal was left with.
+fn cells_after(keys: Str) -> List<List<ShownCell>> {
+  run_as_written()
+  Stdin.after(1s, keys)
+  Stdin.after(2s, "q")
+  expect main() == 0
+  pane = last_pane()
+  List.filled_by(24, row => pane.row(row).flat_map(run => run.text.char_list().map(glyph => {
+    ShownCell { glyph, color: run.style.color, background: run.style.background }
+  })))
+}
+
+test "on a 16-color terminal, brown writing on red is dark yellow" {
+  Env.vars["TERM"] = each("xterm", "linux")
+  Fs.write_file("art/welcome.ans", "\x1b[33;41mWelcome")
+  expect cells_after("\r")[1][..7]
+    == "Welcome".char_list().map(glyph => ShownCell { glyph, color: :yellow, background: :red })
+}
+
+test "on a 16-color terminal, a brown screen's preview is dark yellow, and a red one's is red" {
+  Env.vars["TERM"] = each("xterm", "linux")
+  blocks = "{"█".repeat(79)}\r\n".repeat(24)
+  Fs.write_file("art/brown.ans", "\x1b[33m{blocks}")
+  Fs.write_file("art/red.ans", "\x1b[31m{blocks}")
+  for row in cells_after("")[3..10] {
+    expect row[1..25].all(cell => cell.color == :yellow and cell.background == :yellow)
+    expect row[27..51].all(cell => cell.color == :red and cell.background == :red)
+  }
 }
