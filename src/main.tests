@@ -1,5 +1,6 @@
 // These tests run the real main on a fake terminal. Time is simulated, so waiting takes no time.
 import file_details
+import random
 import sockets { FakeSignals }
 import system { FakeDisk, FakeEnv, FakeLog, FakeStdin, FakeStdout }
 import unix { FakeStderr, FakeTerminal }
@@ -293,4 +294,98 @@ test "on a 16-color terminal, a brown screen's preview is dark yellow, and a red
     expect row[1..25].all(cell => cell.color == :yellow and cell.background == :yellow)
     expect row[27..51].all(cell => cell.color == :red and cell.background == :red)
   }
+}
+
+type ColorTerminal = xterm | linux | with_256_colors | with_true_color
+
+fn ColorTerminal.attach(self) {
+  Env.vars["TERM"] = match self {
+    :xterm | :with_true_color => "xterm"
+    :linux => "linux"
+    :with_256_colors => "xterm-256color"
+  }
+
+  if self is :with_true_color { Env.vars["COLORTERM"] = "truecolor" }
+}
+
+// How each of the PC's colors should look, with 16 colors, with 256 and with true color.
+const looks: [(tui.Color, u8, tui.Color); 16] = [
+  (:black, 16, :rgb(0, 0, 0)),
+  (:red, 124, :rgb(170, 0, 0)),
+  (:green, 34, :rgb(0, 170, 0)),
+  (:yellow, 130, :rgb(170, 85, 0)),
+  (:blue, 19, :rgb(0, 0, 170)),
+  (:magenta, 127, :rgb(170, 0, 170)),
+  (:cyan, 37, :rgb(0, 170, 170)),
+  (:white, 248, :rgb(170, 170, 170)),
+  (:numbered(8), 240, :rgb(85, 85, 85)),
+  (:numbered(9), 203, :rgb(255, 85, 85)),
+  (:numbered(10), 83, :rgb(85, 255, 85)),
+  (:numbered(11), 227, :rgb(255, 255, 85)),
+  (:numbered(12), 63, :rgb(85, 85, 255)),
+  (:numbered(13), 207, :rgb(255, 85, 255)),
+  (:numbered(14), 87, :rgb(85, 255, 255)),
+  (:numbered(15), 231, :rgb(255, 255, 255)),
+]
+
+fn ColorTerminal.look_of(self, color: Int) -> tui.Color {
+  match self {
+    :xterm | :linux => looks[color].0
+    :with_256_colors => :numbered(looks[color].1)
+    :with_true_color => looks[color].2
+  }
+}
+
+// As on a PC, bold brightens the character, and blinking brightens the background.
+fn color_codes(color: Int, background: Int) -> Text {
+  (bold, blink) = (if color >= 8 { "1;" } else { "" }, if background >= 8 { "5;" } else { "" })
+  "\x1b[?33h\x1b[0;{bold}{blink}3{color % 8};4{background % 8}m"
+}
+
+test "blocks and backgrounds have 16 different colors, on any terminal that has color" {
+  each(ColorTerminal.all).attach()
+  blocks = List.filled_by(16, color => "{color_codes(color, 0)}█").join("")
+  spaces = List.filled_by(16, color => "{color_codes(7, color)} ").join("")
+  Fs.write_file("art/welcome.ans", "{blocks}\r\n{spaces}")
+  rows = cells_after("\r")
+  seen =
+    rows[each(1, 2)][..16].map(cell => if cell.glyph == '█' { cell.color } else { cell.background })
+  expect seen.all(color => seen.count(other => other == color) == 1)
+}
+
+test "writing in any color on any other has both of them, on any terminal that has color" {
+  kind = each(ColorTerminal.all)
+  kind.attach()
+  lines = List.filled_by(16, background => {
+    List.filled_by(16, color => "{color_codes(color, background)}x").join("")
+  })
+
+  Fs.write_file("art/welcome.ans", lines.join("\r\n"))
+  for background, row in cells_after("\r")[1..17] {
+    for color, cell in row[..16] {
+      expect cell.background == kind.look_of(background)
+      expect color == background or (cell.glyph == 'x' and cell.color == kind.look_of(color))
+    }
+  }
+}
+
+// A preview mixes a screen's color with the black around it, so few of its pixels are that color.
+test "with 16 colors, a preview keeps its screen's color, however thin the strokes" (seed: u64) {
+  ColorTerminal.linux.attach()
+  var rng = random.new(seed)
+  color = each(1..=6)
+  codes = color_codes(color, 0)
+  pieces: List<Text> = ["x", "░", "▒", "▓", "█", "▄", "▀", "{color_codes(0, color)} {codes}", " "]
+  strokes = List.filled_by(1 + rng.below(4), _ => copy pieces[rng.below(pieces.size)])
+  width = rng.below(76)
+
+  // Each row starts with blocks, since a few specks alone can fade to black.
+  lines = List.filled_by(1 + rng.below(26), _ => {
+    "████" + List.filled_by(width, _ => copy strokes[rng.below(strokes.size)]).join("")
+  })
+
+  Fs.write_file("art/welcome.ans", "{codes}{lines.join("\r\n")}")
+  seen = cells_after("")[3..11]
+    .flat_map(row => row[1..25].flat_map(cell => [cell.color, cell.background]))
+  expect seen.has(looks[color].0) and seen.all(look => look == looks[color].0 or look == :black)
 }
