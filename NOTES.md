@@ -11,9 +11,6 @@
    repairs", since they share 14 patches and a part needs 16. Nor is a logo of fewer than 24 corners
    that's recolored black, unless it keeps its words. Lower limits would list them, along with more
    unrelated screens, and would change some of today's figures.
-4. Does anyone use a terminal with only 16 colors? It shows brown as red, so brown writing on red
-   can't be read there, though a search finds it. The alternative is to use that terminal's own
-   yellow. With 256 colors or more, all 16 of the PC's are distinct.
 
 ## Rules that must always hold
 1. Nothing in a file, or in its name, can give orders to my terminal.
@@ -27,6 +24,7 @@
 7. If one picture is listed as a reworking of another, the other is listed for it too, and none is
    listed for itself.
 8. The gallery never changes our files.
+9. Two of the PC's 16 colors never look the same in an open picture, on any terminal that has color.
 
 ## Other rules
 Files
@@ -79,3 +77,6 @@ Comparing and showing
   before for 12 columns on each side and a row above and below. So a logo loses corners where new
   artwork of that character comes so near. Only a screen's first 16 corners of each shape count.
 - A preview shows about one screenful, from the first row that has anything on it.
+- On a terminal with 16 colors, brown is that terminal's own dark yellow (codes 33 and 43), in the
+  open picture and in the previews. A preview blends neighboring colors, so where red and brown are
+  evenly mixed it shows red.

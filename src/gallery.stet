@@ -1,6 +1,7 @@
 // The pictures on show.
 must only panic explicitly
 
+import colors { ColorSupport }
 import cores
 import ./artwork { Artwork }
 import ./grid { Grid }
@@ -17,19 +18,19 @@ pub type Picture {
   pub readonly fingerprint: Fingerprint,
   pub readonly artwork: Artwork,
 } where names.size > 0
-  // A picture is previewed, searched and compared by its own grid and names.
-  claim @preview == preview.of(@grid)
+  // A picture is searched and compared by its own grid and names.
   claim @text == Searchable.new(@names, @grid)
   claim @fingerprint == Fingerprint.new(@grid) and @artwork == Artwork.new(@grid)
 
-fn Picture.new(group: Group) -> Picture {
+fn Picture.new(group: Group, support: ColorSupport) -> Picture {
   claim terminates
   claim result.grid == group.grid and result.names == group.names
+  claim result.preview == preview.of(group.grid, support)
 
   Picture {
     grid: group.grid,
     names: group.names,
-    preview: preview.of(group.grid),
+    preview: preview.of(group.grid, support),
     text: Searchable.new(group.names, group.grid),
     fingerprint: Fingerprint.new(group.grid),
     artwork: Artwork.new(group.grid),
@@ -42,13 +43,20 @@ pub fn Picture.title(self) -> Str { @names[0] }
 pub type PictureId = index of Gallery.pictures
 
 // `left_out` counts the files and subfolders that couldn't be read.
-pub type Gallery { pub readonly pictures: List<Picture>, pub readonly left_out: Size }
+pub type Gallery {
+  pub readonly pictures: List<Picture>,
+  pub readonly color_support: ColorSupport,
+  pub readonly left_out: Size,
+}
+  // A picture is previewed by its own grid, in the terminal's colors.
+  claim every picture in @pictures { picture.preview == preview.of(picture.grid, @color_support) }
+
   // No picture is shown twice.
   claim every i in 0..@pictures.size {
     every j in 0..i { @pictures[i].grid != @pictures[j].grid }
   }
 
-pub fn Gallery.new(files: [DrawnFile], left_out: Size = 0) -> Gallery {
+pub fn Gallery.new(files: [DrawnFile], color_support: ColorSupport, left_out: Size = 0) -> Gallery {
   // No file goes missing, and none is listed under a picture that it doesn't draw.
   claim every file in files {
     any picture in result.pictures { picture.grid == file.grid and picture.names.has(file.name) }
@@ -62,9 +70,10 @@ pub fn Gallery.new(files: [DrawnFile], left_out: Size = 0) -> Gallery {
 
   // The front page's counts leave nothing out, and have nothing twice.
   claim result.pictures.sum(picture => picture.names.size) == files.size
-  claim result.left_out == left_out
+  claim result.left_out == left_out and result.color_support == color_support
 
-  Gallery { pictures: cores.map(groups.group(files), group => Picture.new(group)), left_out }
+  pictures = cores.map(groups.group(files), group => Picture.new(group, color_support))
+  Gallery { pictures, color_support, left_out }
 }
 
 pub fn Gallery.matching(self, query: Query) -> List<PictureId> {

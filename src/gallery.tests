@@ -9,7 +9,7 @@ test "any files can be hung, found by name and compared" (sources: List<List<u8>
     grid: screen_file.draw(sources[at]),
   })
 
-  shown = Gallery.new(files)
+  shown = Gallery.new(files, :true_color)
   for file in files {
     [id] = shown.matching(Query.new(file.name, :names)) else panic("{file.name} isn't there once")
     expect shown.pictures[id].grid == file.grid
@@ -18,10 +18,12 @@ test "any files can be hung, found by name and compared" (sources: List<List<u8>
 }
 
 fn gallery_of(sources: [List<u8>]) -> Gallery {
-  Gallery.new(List.filled_by(sources.size, at => DrawnFile {
+  files = List.filled_by(sources.size, at => DrawnFile {
     name: "{at}",
     grid: screen_file.draw(sources[at]),
-  }))
+  })
+
+  Gallery.new(files, :true_color)
 }
 
 // Returns the positions of each picture's reworkings, in the gallery's order.

@@ -51,7 +51,7 @@ fn open_gallery(path: Path) -> Gallery {
 
   // These stay on the shell's screen, to be read after the gallery closes.
   for problem in contents.problems { report_left_out(problem) }
-  Gallery.new(contents.files, left_out: contents.problems.size)
+  Gallery.new(contents.files, terminal.palette(:output), left_out: contents.problems.size)
 }
 
 fn main() -> u8 {

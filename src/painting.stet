@@ -1,16 +1,17 @@
 // Puts pictures on the terminal's frame. Only a cell's glyph and its colors get this far.
+import colors { ColorSupport }
 import extra/tui { Frame, Style }
 import ./grid { Grid }
 import ./palette { Rgb }
 import ./preview { Preview }
 
 // Fills the frame with the part of the grid that starts at this column and row.
-pub fn paint_grid(edit frame: Frame, drawn: Grid, left: Size, top: Size) {
+pub fn paint_grid(edit frame: Frame, drawn: Grid, left: Size, top: Size, support: ColorSupport) {
   for row in 0..frame.rows {
     cells = drawn.cells(top + row)
     for column in 0..frame.columns {
       cell = cells.get(left + column) else grid.blank
-      style = palette.style(palette.rgb(cell.color), palette.rgb(cell.background))
+      style = palette.style(palette.rgb(cell.color, support), palette.rgb(cell.background, support))
       frame.put(column, row, "{cell.glyph()}", style)
     }
   }
@@ -27,9 +28,8 @@ pub fn paint_preview(edit frame: Frame, left: Size, top: Size, small: Preview) {
 
 // Black is always the background, so that a terminal without colors still shows the outlines.
 fn half_blocks(upper: Rgb, lower: Rgb) -> (Str, Style) {
-  black = palette.rgb(grid.black)
-  if upper != black { return ("▀", palette.style(upper, lower)) }
-  (if lower == black { " " } else { "▄" }, palette.style(lower, upper))
+  if upper != palette.black { return ("▀", palette.style(upper, lower)) }
+  (if lower == palette.black { " " } else { "▄" }, palette.style(lower, upper))
 }
 
 pub fn paint_border(edit frame: Frame, style: Style) {

@@ -1,6 +1,7 @@
 // Shrinks the first screenful of a picture to a few pixels.
 must only panic explicitly
 
+import colors { ColorSupport }
 import ./grid { Grid }
 import ./palette { Rgb }
 
@@ -13,22 +14,24 @@ const screenful_rows = 26
 
 pub data Preview { pixels: [[Rgb; width]; height] }
 
-pub fn of(drawn: Grid) -> Preview {
+// The pixels are mixed from the colors that the terminal will show, since a mixture doesn't tell
+// whether brown went into it.
+pub fn of(drawn: Grid, support: ColorSupport) -> Preview {
   // Start at the first row with anything on it, and zoom in on a small picture.
   top = drawn.lines.first()?.row else 0
   rows = (drawn.height() - top).clamp(0, screenful_rows)
   span = max(width, max(drawn.width(), (2 * rows * width).ceil_div(height)))
 
-  var pixels = [[palette.rgb(grid.black); width]; height]
+  var pixels = [[palette.black; width]; height]
   for y in 0..height {
-    for x in 0..width { pixels[y][x] = average(drawn, top, x, y, span) }
+    for x in 0..width { pixels[y][x] = average(drawn, top, x, y, span, support) }
   }
 
   Preview { pixels }
 }
 
 // `span` is the number of columns that the preview's width stands for.
-fn average(drawn: Grid, top: Size, x: Size, y: Size, span: Size) -> Rgb {
+fn average(drawn: Grid, top: Size, x: Size, y: Size, span: Size, support: ColorSupport) -> Rgb {
   require x < width and y < height and width <= span <= grid.max_width
 
   (first_half, left) = (y * span / width, x * span / width)
@@ -45,7 +48,7 @@ fn average(drawn: Grid, top: Size, x: Size, y: Size, span: Size) -> Rgb {
 
       cell = cells.get(column) else grid.blank
       ink = ink_in_half(cell.code, is_upper: half_row % 2 == 0)
-      (front, back) = (palette.rgb(cell.color), palette.rgb(cell.background))
+      (front, back) = (palette.rgb(cell.color, support), palette.rgb(cell.background, support))
       red += front.red * ink + back.red * (4 - ink)
       green += front.green * ink + back.green * (4 - ink)
       blue += front.blue * ink + back.blue * (4 - ink)

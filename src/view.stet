@@ -184,9 +184,9 @@ fn picture_page(shown: Gallery, edit viewer: Viewer) {
   title_bar(picture.title() + copies_mark(picture), position(viewer, picture.grid))
   ui.with_size((columns, rows) => {
     scroll(edit viewer, picture.grid, columns, rows)
-    ui.canvas(
-      (edit frame) => painting.paint_grid(edit frame, picture.grid, viewer.left, viewer.top)
-    )
+    ui.canvas((edit frame) => {
+      painting.paint_grid(edit frame, picture.grid, viewer.left, viewer.top, shown.color_support)
+    })
   })
 }
 

@@ -22,8 +22,8 @@ fn Visit.new(files: [(Str, Str)]) -> Visit {
 }
 
 fn Visit.of_bytes(files: [(Text, List<u8>)]) -> Visit {
-  shown =
-    Gallery.new(files.map(((name, source)) => DrawnFile { name, grid: screen_file.draw(source) }))
+  drawn = files.map(((name, source)) => DrawnFile { name, grid: screen_file.draw(source) })
+  shown = Gallery.new(drawn, :true_color)
   Visit { state: App.new(shown), shown, session: ui.Session.new((80, 24), theme) }
 }
 
