@@ -3,6 +3,7 @@ import file_details
 import random
 import sockets { FakeSignals }
 import system { FakeDisk, FakeEnv, FakeLog, FakeStdin, FakeStdout }
+import tasks
 import unix { FakeStderr, FakeTerminal }
 import extra/tui
 import ./grid
@@ -121,6 +122,37 @@ test "so is a small file that would draw an enormous picture" {
   contents = folder.load("art")
   expect contents.files.map(file => file.name) == ["welcome.ans"]
   expect contents.problems.size == 1 and contents.problems[0].path.contains("stripes.ans")
+}
+
+test "a file of 10,000 rows is shown to its end, and one with a row more is reported" {
+  run_as_written()
+  rows = List.filled_by(10_001, at => "row {at + 1}")
+  io.remove("art/welcome.ans")
+  Fs.write_file("art/a.ans", rows[..10_000].join("\r\n"))
+  Fs.write_file("art/b.ans", rows.join("\r\n"))
+  (keys, expected) = each(("", "1 picture in 1 file, 1 left out"), ("\r\x1b[F", "\nrow 10000\n"))
+  Stdin.after(1s, "{keys}q")
+  expect main() == 0 and last_screen().contains(expected)
+  expect Stderr.bytes.starts_with("gallery: left out \"art/b.ans\": ")
+}
+
+const samples = embed "../samples/"
+
+// A SAUCE record for an ANSI file of 255 columns.
+const widest: List<u8> = concat(["SAUCE00".pad_end(94), [1, 1, 255], List.filled(31, u8(0))])
+
+test "a dozen files that each erase 99,000 wide rows are left out, in little memory" {
+  run_as_written()
+  io.remove("art/welcome.ans")
+  for (name, bytes) in samples { Fs.write_file("art/{name}", bytes) }
+  erases = "\x1b[44m{"\x1b[K\n".repeat(99_000)}"
+  for number in 1..=12 {
+    Fs.write_file("art/{number}.ans", concat(["{number}", erases, widest]))
+  }
+
+  shown = tasks.isolated(limits: tasks.Limits { memory: 100_000_000 }, () => open_gallery("art"))
+  expect shown.pictures.size == 4 and shown.left_out == 12
+  expect shown.pictures.sum(picture => picture.names.size) == 5
 }
 
 type Entry = screen(u8) | hidden | link | denied
