@@ -76,8 +76,9 @@ pub fn Line.text(self) -> Text {
 pub type Grid { pub readonly lines: List<Line> }
   claim every line in @lines { line.cells.last() is some(cell) and cell != blank }
 
-  // No picture is so large that it could use up the memory.
-  claim @lines.size <= max_lines and every line in @lines { line.cells.size <= max_width }
+  // No picture is so large that it could use up the memory. This spells out README.md's limits, so
+  // that raising the code's shows.
+  claim @lines.size <= 10_000 and every line in @lines { line.cells.size <= 255 }
   claim every i in 0..@lines.size {
     every j in 0..i { @lines[j].row < @lines[i].row }
   }
