@@ -31,7 +31,7 @@ Files
 - Every regular file in the folder and below it is a screen, unless its name begins with a dot.
 - A link, a device, a file of over 4 MB, or a file or subfolder that can't be read is left out. It's
   counted on the front page and named on standard error, and the exit code is still 0.
-- So is a file that writes on or erases more than 100,000 rows. Rows that it only moves past don't
+- So is a file that writes on or erases more than 10,000 rows. Rows that it only moves past don't
   count, and clearing the screen starts the count again.
 - The folder is read once, at the start. Pictures are in order of their first files' paths.
 - A picture ends at Ctrl-Z or at its SAUCE record. The record's credits aren't shown or searched.

@@ -52,14 +52,14 @@ test "a jump far down the page takes no room" {
   expect draw("{"\x1b[65535B".repeat(40_000)}x").height() == 1 << 31
 }
 
-test "a file may use 100,000 rows, whether it writes on them or erases them" {
+test "a file may use 10,000 rows, whether it writes on them or erases them" {
   row = each("x\n", "x\n\n", "\x1b[K\n")
-  expect draw(row.repeat(100_000), Mode { columns: 2 }).lines.size == 100_000 * row.count("x")
-  expect draw(row.repeat(100_001), Mode { columns: 2 }) fails TooLarge {}
+  expect draw(row.repeat(10_000), Mode { columns: 2 }).lines.size == 10_000 * row.count("x")
+  expect draw(row.repeat(10_001), Mode { columns: 2 }) fails TooLarge {}
 }
 
 test "rows that were cleared away don't count" {
-  expect draw("{"x\n".repeat(60_000)}\x1b[2J".repeat(2) + "last").text() == "last"
+  expect draw("{"x\n".repeat(6000)}\x1b[2J".repeat(2) + "last").text() == "last"
 }
 
 test "any bytes can be drawn" (pieces: List<(Bool, List<u8>)>, mode: Mode) {

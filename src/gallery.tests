@@ -204,7 +204,9 @@ test "finding reworkings is quick, however much larger one picture is than the r
   set_time_limit(120s)
   var rng = random.new(1)
   glyphs = each("abcdefgh", "█ ", "░▒▓█▄▀ ")
-  sources = List.filled_by(4000, at => noise(edit rng, glyphs, if at == 0 { 12_000 } else { 2 }))
+  var sources =
+    List.filled_by(4000, at => noise(edit rng, glyphs, if at == 0 { 12_000 } else { 2 }))
+  sources[0].extend(screens.widest)  // so that it's within the limit on rows
   shown = gallery_of(sources)
   limits = tasks.Limits { cpu: :total(1s) }
   for id in shown.matching(Query.new("", :names))[..2] {

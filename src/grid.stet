@@ -54,8 +54,8 @@ pub fn Cell.glyph(self) -> Char {
 // The PC's text modes kept their width in one byte.
 pub const max_width = 255
 
-// That's 4,000 screenfuls. A few bytes can paint a whole row, so a file's size is no limit.
-pub const max_lines = 100_000
+// That's 400 screenfuls. A few bytes can paint a whole row, so a file's size is no limit.
+pub const max_lines = 10_000
 
 pub const max_row = (1 << 31) - 1
 pub type Row = Int where 0 <= it <= max_row

@@ -8,6 +8,7 @@ import unix { FakeStderr, FakeTerminal }
 import extra/tui
 import ./grid
 import ./screen_file
+import ./screens
 
 fn disk_with_a_screen() -> FakeDisk {
   var disk = FakeDisk.new()
@@ -118,7 +119,7 @@ test "a file that's too large to be a screen is reported, and the rest is shown"
 
 test "so is a small file that would draw an enormous picture" {
   run_as_written()
-  Fs.write_file("art/stripes.ans", "\x1b[44m{"\x1b[K\n\n".repeat(100_001)}")
+  Fs.write_file("art/stripes.ans", "\x1b[44m{"\x1b[K\n\n".repeat(10_001)}")
   contents = folder.load("art")
   expect contents.files.map(file => file.name) == ["welcome.ans"]
   expect contents.problems.size == 1 and contents.problems[0].path.contains("stripes.ans")
@@ -131,15 +132,13 @@ test "a file of 10,000 rows is shown to its end, and one with a row more is repo
   Fs.write_file("art/a.ans", rows[..10_000].join("\r\n"))
   Fs.write_file("art/b.ans", rows.join("\r\n"))
   (keys, expected) = each(("", "1 picture in 1 file, 1 left out"), ("\r\x1b[F", "\nrow 10000\n"))
-  Stdin.after(1s, "{keys}q")
+  Stdin.after(1s, keys)
+  Stdin.after(2s, "q")
   expect main() == 0 and last_screen().contains(expected)
   expect Stderr.bytes.starts_with("gallery: left out \"art/b.ans\": ")
 }
 
 const samples = embed "../samples/"
-
-// A SAUCE record for an ANSI file of 255 columns.
-const widest: List<u8> = concat(["SAUCE00".pad_end(94), [1, 1, 255], List.filled(31, u8(0))])
 
 test "a dozen files that each erase 99,000 wide rows are left out, in little memory" {
   run_as_written()
@@ -147,7 +146,7 @@ test "a dozen files that each erase 99,000 wide rows are left out, in little mem
   for (name, bytes) in samples { Fs.write_file("art/{name}", bytes) }
   erases = "\x1b[44m{"\x1b[K\n".repeat(99_000)}"
   for number in 1..=12 {
-    Fs.write_file("art/{number}.ans", concat(["{number}", erases, widest]))
+    Fs.write_file("art/{number}.ans", concat(["{number}", erases, screens.widest]))
   }
 
   shown = tasks.isolated(limits: tasks.Limits { memory: 100_000_000 }, () => open_gallery("art"))

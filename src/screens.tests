@@ -34,6 +34,9 @@ pub const new_text: List<Text> = [
 
 pub const red = "\x1b[31m"
 
+// A SAUCE record for an ANSI file of 255 columns.
+pub const widest: List<u8> = concat(["SAUCE00".pad_end(94), [1, 1, 255], List.filled(31, u8(0))])
+
 // Returns the file that a board would have kept, in code page 437.
 pub fn file(rows: [Text], color: Str = "") -> List<u8> {
   text = "{color}{rows.join("\r\n")}"

@@ -37,6 +37,11 @@ fn long_text(seed: u64, rows: Size = 200) -> List<u8> {
   List.filled_by(rows * 80, _ => 'a' + u8(rng.below(26)))
 }
 
+// Adds a SAUCE record that says the screen has 255 columns.
+fn widest(bytes: [u8]) -> List<u8> {
+  concat([bytes, "SAUCE00".pad_end(94), [1, 1, 255], List.filled(31, u8(0))])
+}
+
 fn save(name: Str, bytes: [u8]) { io.save("art/{name}.ans", bytes, durable: false) }
 
 fn fill_folder() {
@@ -45,23 +50,25 @@ fn fill_folder() {
   save("spare", welcome_screen(1234))
   save("winter", concat([welcome_screen(1234), "\x1b[9;30H Merry Christmas "]))
   save("wordy", concat([welcome_screen(77), "\n", long_text(1)]))
-  save("allfiles", long_text(4, rows: 50_000))
+  save("allfiles", widest(long_text(4, rows: 12_498)))
 
   save("clears", "\x1b[44m{"\x1b[2J".repeat(100_000)}")
-  save("erases", "x\n".repeat(100_000) + "\x1b[A\x1b[J".repeat(50_000))
-  save("jumps", "\x1b[65535B.\r".repeat(30_000) + "\nbedrock")
-  checks = "{"▄▀".repeat(40)}{"▀▄".repeat(40)}".repeat(5000)
+  save("erases", "\x0c{"x\n".repeat(10_000)}{"\x1b[A\x1b[J".repeat(5000)}".repeat(19))
+  save("jumps", "{"\x1b[65535B".repeat(3)}.\r".repeat(9999) + "\nbedrock")
+  checks = List.filled_by(9800 * 80, at => if (at + at / 80) % 2 == 0 { u8(0xdc) } else { 0xdf })
   save("checks1", concat([checks, long_text(2)]))
   save("checks2", concat([checks, long_text(3)]))
   save("unfinished", "\x1b]\x1b[\"\x1b[M".repeat(100_000))
 
   // These are the largest file and the tallest picture that are drawn.
-  save("largest", "word ".repeat(800_000))
-  save("tallest", "\x1b[44m{"\x1b[K\n\n".repeat(100_000)}")
+  save("largest", widest("word ".repeat(200_000).first_bytes(1_000_000 - 128)))
+  save("tallest", widest("\x1b[44m{"\x1b[K\n\n".repeat(10_000)}"))
 
   // These are left out.
   io.open_to_write("art/disk.img", durable: false).resize(100_000_000)
-  save("stripes", "\x1b[44m{"\x1b[K\n\n".repeat(799_000)}")
+  for number in 1..=12 {
+    save("stripes{number}", widest("{number}\x1b[44m{"\x1b[K\n".repeat(99_000)}"))
+  }
 }
 
 fn main() {
@@ -78,9 +85,9 @@ fn main() {
   :started(child) = exec.start("{program} art", options) else panic("it didn't start")
   terminal = Exec.stream(child, :input) else panic("it has no terminal")
   var screen = tui.Pane.new(80, 24, 0)
-  wait_for(terminal, edit screen, "5,011 pictures in 5,012 files, 2 left out", limit: 60s)
+  wait_for(terminal, edit screen, "5,011 pictures in 5,012 files, 13 left out", limit: 60s)
   steps = [
-    ("/bedrock\r\r\x1b[F", "row 1966049981 of 1966050002"),
+    ("/bedrock\r\r\x1b[F", "row 1965853376 of 1965853397"),
     ("\x1b", "1 match in"),
     ("/\x15node1234x\r", "2 matches in"),
     ("r", "Reworkings of screen1234.ans"),
