@@ -154,6 +154,14 @@ test "a dozen files that each erase 99,000 wide rows are left out, in little mem
   expect shown.pictures.sum(picture => picture.names.size) == 5
 }
 
+test "over 1,000,000 bytes of screen clears are left out at once" {
+  run_as_written()
+  Fs.write_file("art/clears.ans", "\x1b[44m".pad_end(each(4_000_000, 1_000_001), '\x0c'))
+  shown = tasks.isolated(limits: tasks.Limits { cpu: :total(100ms) }, () => open_gallery("art"))
+  expect shown.pictures.size == 1 and shown.left_out == 1
+  expect Stderr.bytes.starts_with("gallery: left out \"art/clears.ans\": ")
+}
+
 type Entry = screen(u8) | hidden | link | denied
 type Place = List<Bool> where it.size <= 3
 
