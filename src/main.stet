@@ -9,10 +9,14 @@ import extra/term_ui as ui
 import ./app { App }
 import ./folder
 import ./gallery { Gallery }
+import ./screen_file
 import ./view
 
 // The gallery never changes a file.
 claim never uses files except [files.read]
+
+// One byte can repaint a whole screen, so no file is drawn that's over README.md's limit.
+claim before screen_file.draw(file) { file.size <= 1_000_000 }
 
 // Only these write to the terminal, and each makes other people's text safe to show.
 claim never uses Stdout except [ui.run, terminal.full_screen, cli.read, cli.report]
