@@ -29,8 +29,8 @@
 ## Other rules
 Files
 - Every regular file in the folder and below it is a screen, unless its name begins with a dot.
-- A link, a device, a file of over 4 MB, or a file or subfolder that can't be read is left out. It's
-  counted on the front page and named on standard error, and the exit code is still 0.
+- A link, a device, a file of over 1,000,000 bytes, or a file or subfolder that can't be read is
+  left out. It's counted on the front page and named on standard error, and the exit code is still 0.
 - So is a file that writes on or erases more than 10,000 rows. Rows that it only moves past don't
   count, and clearing the screen starts the count again.
 - The folder is read once, at the start. Pictures are in order of their first files' paths.

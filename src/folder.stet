@@ -4,9 +4,9 @@ import io
 import ./groups { DrawnFile }
 import ./screen_file
 
-// A stray disk image could use up all the memory. This much would have taken hours to arrive at
-// 2400 baud.
-const max_file_bytes = 4_000_000
+// A larger file could hold up the opening, or use up the memory. This much would have taken over an
+// hour to arrive at 2400 baud.
+const max_file_bytes = 1_000_000
 
 // `problems` has an error for each file or subfolder that had to be left out.
 pub data Contents { files: List<DrawnFile>, problems: List<io.Error> }

@@ -110,8 +110,8 @@ test "whatever the disk does, each file is either drawn or reported" {
 
 test "a file that's too large to be a screen is reported, and the rest is shown" {
   run_as_written()
-  Fs.write_file("art/largest.ans", "\x1a".repeat(4_000_000))
-  Fs.write_file("art/disk.img", "\x1a".repeat(4_000_001))
+  Fs.write_file("art/largest.ans", "\x1a".repeat(1_000_000))
+  Fs.write_file("art/disk.img", "\x1a".repeat(1_000_001))
   Stdin.after(1s, "q")
   expect main() == 0 and last_screen().contains("2 pictures in 2 files, 1 left out")
   expect Stderr.bytes.starts_with("gallery: left out \"art/disk.img\": ")

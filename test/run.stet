@@ -60,12 +60,14 @@ fn fill_folder() {
   save("checks2", concat([checks, long_text(3)]))
   save("unfinished", "\x1b]\x1b[\"\x1b[M".repeat(100_000))
 
-  // These are the largest file and the tallest picture that are drawn.
+  // These are the largest file, the slowest and the tallest picture that are drawn.
   save("largest", widest("word ".repeat(200_000).first_bytes(1_000_000 - 128)))
+  save("feeds", "\x1b[44m".pad_end(1_000_000, '\x0c'))
   save("tallest", widest("\x1b[44m{"\x1b[K\n\n".repeat(10_000)}"))
 
   // These are left out.
   io.open_to_write("art/disk.img", durable: false).resize(100_000_000)
+  for size in [1_000_001, 4_000_000] { save("feeds{size}", "\x1b[44m".pad_end(size, '\x0c')) }
   for number in 1..=12 {
     save("stripes{number}", widest("{number}\x1b[44m{"\x1b[K\n".repeat(99_000)}"))
   }
@@ -85,10 +87,11 @@ fn main() {
   :started(child) = exec.start("{program} art", options) else panic("it didn't start")
   terminal = Exec.stream(child, :input) else panic("it has no terminal")
   var screen = tui.Pane.new(80, 24, 0)
-  wait_for(terminal, edit screen, "5,011 pictures in 5,012 files, 13 left out", limit: 60s)
+  wait_for(terminal, edit screen, "5,011 pictures in 5,013 files, 15 left out", limit: 60s)
   steps = [
     ("/bedrock\r\r\x1b[F", "row 1965853376 of 1965853397"),
     ("\x1b", "1 match in"),
+    ("/\x15feeds\r", "clears.ans +1"),  // Both are a blue screen.
     ("/\x15node1234x\r", "2 matches in"),
     ("r", "Reworkings of screen1234.ans"),
     ("", "1 found"),
