@@ -1,16 +1,12 @@
 # Notes
 
 ## Open questions
-1. Are 4 MB and 100,000 rows enough for your largest screen? You said that every regular file is a
-   screen, but a larger one could use up the memory, against rule 2. So it's left out and reported.
-   The limits are `max_file_bytes` and `max_lines`.
-2. Is ten seconds a hang? A 4 MB file that does nothing but clear the screen to a color delays the
-   opening by that long, and a few hundred files made to waste memory could still use it all. Lower
-   limits would cut both, and leave out more files. Today no limit covers the folder as a whole.
-3. Should rule 6 cover screens with next to nothing on them? "Closed" isn't listed for "Closed for
-   repairs", since they share 14 patches and a part needs 16. Nor is a logo of fewer than 24 corners
-   that's recolored black, unless it keeps its words. Lower limits would list them, along with more
-   unrelated screens, and would change some of today's figures.
+1. Does rule 9 have to cover bright backgrounds on the Linux console? It's sent 16 different codes,
+   but its manual (console_codes) says that it shows the bright backgrounds as the dark ones. Bright
+   writing and blocks aren't affected. Spaces could be sent as blocks instead, but the background
+   behind a letter can't be helped. You asked that the other 15 colors stay as they are, so they do.
+2. Is a slow `r` a hang too? On a file near the limits whose logo 5,000 other screens share, it
+   takes 5 to 10 seconds. Ordinary screens take about a tenth of a second.
 
 ## Rules that must always hold
 1. Nothing in a file, or in its name, can give orders to my terminal.
@@ -18,9 +14,9 @@
 3. A search finds the words that I can see in the finished picture, in whatever order they were
    drawn, and none that were erased, drawn over or hidden.
 4. Files are grouped as one picture exactly when their grids are identical.
-5. No file goes missing: it's under some picture, or I'm told that it couldn't be read.
-6. A screen that was recolored, moved or given new words is listed as a reworking. One that keeps
-   another's logo is listed however much of the text is new.
+5. No file goes missing: it's under some picture, or I'm told that it was left out.
+6. Within the limits on likeness, a screen that was recolored, moved or given new words is listed as
+   a reworking, and one that keeps another's logo is listed however much of the text is new.
 7. If one picture is listed as a reworking of another, the other is listed for it too, and none is
    listed for itself.
 8. The gallery never changes our files.
@@ -30,9 +26,10 @@
 Files
 - Every regular file in the folder and below it is a screen, unless its name begins with a dot.
 - A link, a device, a file of over 1,000,000 bytes, or a file or subfolder that can't be read is
-  left out. It's counted on the front page and named on standard error, and the exit code is still 0.
+  left out. It's counted on the front page and named on standard error. The exit code is still 0.
 - So is a file that writes on or erases more than 10,000 rows. Rows that it only moves past don't
   count, and clearing the screen starts the count again.
+- No limit covers the folder as a whole, so a screen is never left out because of its neighbors.
 - The folder is read once, at the start. Pictures are in order of their first files' paths.
 - A picture ends at Ctrl-Z or at its SAUCE record. The record's credits aren't shown or searched.
 - A screen is 80 columns wide, unless its SAUCE record gives a width from 1 to 255.
@@ -61,6 +58,8 @@ Comparing and showing
 - Likeness is the share of two whole screens' small patches of characters that they have in common,
   in parts that moved together. A part needs 16 patches, which a word of three letters has, or else
   all of the smaller screen's.
+- So "Closed" isn't listed for "Closed for repairs". Nor is a logo of fewer than 24 corners that's
+  recolored black, unless it keeps its words.
 - Colors and position are ignored, so a recolored copy is "100% alike". But in an area of only █ or
   only spaces, the colors make the shapes. So a copy that has new stripes in a slab, or is put on a
   colored screen, shows less: about 98% for a page of text, and 53% for one letter.

@@ -42,7 +42,7 @@ pub fn Picture.title(self) -> Str { @names[0] }
 
 pub type PictureId = index of Gallery.pictures
 
-// `left_out` counts the files and subfolders that couldn't be read.
+// `left_out` counts the files and subfolders that were too large or couldn't be read.
 pub type Gallery {
   pub readonly pictures: List<Picture>,
   pub readonly color_support: ColorSupport,
