@@ -58,14 +58,28 @@ test "a file may use 10,000 rows, whether it writes on them or erases them" {
   expect draw(row.repeat(10_001), Mode { columns: 2 }) fails TooLarge {}
 }
 
+test "rows that it wraps onto count too" {
+  expect draw("\x00".repeat(10_000), Mode { columns: 1 }) succeeds
+  expect draw("\x00".repeat(10_001), Mode { columns: 1 }) fails TooLarge {}
+}
+
 test "rows that were cleared away don't count" {
   expect draw("{"x\n".repeat(6000)}\x1b[2J".repeat(2) + "last").text() == "last"
 }
 
-test "any bytes can be drawn" (pieces: List<(Bool, List<u8>)>, mode: Mode) {
+test "any bytes can be drawn, unless they use too many rows" (
+  pieces: List<(Bool, List<u8>)>,
+  mode: Mode,
+) {
   source =
     pieces.flat_map(((is_code, bytes)) => concat([if is_code { "\x1b[" } else { "" }, bytes]))
-  expect draw(source, mode).width() <= mode.columns
+  drawn = draw(source, mode) catch TooLarge {} {
+    // Beyond the first screenful, each row takes a byte at least.
+    expect source.size > 10_000 - 25
+    return
+  }
+
+  expect drawn.width() <= mode.columns
 }
 
 type Small = Int where 1 <= it <= 9
