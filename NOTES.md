@@ -1,26 +1,26 @@
 # Notes
 
 ## Open questions
-1. Does rule 9 have to cover bright backgrounds on the Linux console? It's sent 16 different codes,
-   but its manual (console_codes) says that it shows the bright backgrounds as the dark ones. Bright
-   writing and blocks aren't affected. Spaces could be sent as blocks instead, but the background
-   behind a letter can't be helped. You asked that the other 15 colors stay as they are, so they do.
-2. Is a slow `r` a hang too? On a file near the limits whose logo 5,000 other screens share, it
-   takes 5 to 10 seconds. Ordinary screens take about a tenth of a second.
+1. Is `f` enough to tell you of an animation whose last page an earlier file also draws? That tile
+   goes by the earlier file, as "a.ans +1", so only the list of files says "last of 21 pages".
 
 ## Rules that must always hold
 1. Nothing in a file, or in its name, can give orders to my terminal.
 2. No file, however damaged, crashes or hangs the gallery.
-3. A search finds the words that I can see in the finished picture, in whatever order they were
-   drawn, and none that were erased, drawn over or hidden.
-4. Files are grouped as one picture exactly when their grids are identical.
-5. No file goes missing: it's under some picture, or I'm told that it was left out.
+3. A search finds just the words that I can see on that page, in whatever order they were drawn,
+   and none that were erased, drawn over or hidden within it.
+4. Pages, from one file or many, are grouped as one picture exactly when their grids are identical.
+5. No file goes missing: it's under some picture, or I'm told that it was left out. Nor does a page:
+   it's under some picture, or I'm told that its file is an animation or was left out.
 6. Within the limits on likeness, a screen that was recolored, moved or given new words is listed as
    a reworking, and one that keeps another's logo is listed however much of the text is new.
 7. If one picture is listed as a reworking of another, the other is listed for it too, and none is
    listed for itself.
 8. The gallery never changes our files.
-9. Two of the PC's 16 colors never look the same in an open picture, on any terminal that has color.
+9. In an open picture, two of the PC's 16 colors are never sent as the same one, to any terminal
+   that has color.
+10. From any page, `n` and `p` reach every shown page of that file, in order, and never another
+    file's.
 
 ## Other rules
 Files
@@ -30,7 +30,8 @@ Files
 - So is a file that writes on or erases more than 10,000 rows. Rows that it only moves past don't
   count, and clearing the screen starts the count again.
 - No limit covers the folder as a whole, so a screen is never left out because of its neighbors.
-- The folder is read once, at the start. Pictures are in order of their first files' paths.
+- The folder is read once, at the start. Pictures are in order of their first files' paths, and then
+  of page.
 - A picture ends at Ctrl-Z or at its SAUCE record. The record's credits aren't shown or searched.
 - A screen is 80 columns wide, unless its SAUCE record gives a width from 1 to 255.
 - A file that's valid UTF-8 is read as such if it has a byte-order mark, or one of the PC's
@@ -46,9 +47,27 @@ Drawing
 - Rows are counted from the top of the whole picture. A number in a code counts as 65,535 at most,
   and the cursor stops at row 2,147,483,648.
 - Erasing leaves the current background. Erasing the screen paints only its first 25 rows with it.
-- An animation shows its last frame, so a file that ends by clearing the screen is blank.
 - Nothing blinks. Blinking is a bright background if the file asks for iCE colors, and is otherwise
   ignored. Codes for 256 or more colors are skipped.
+
+Pages
+- A clear is ESC [2J, a form feed, or ESC [J with the cursor at the top left. Colors and modes carry
+  on across it.
+- A page is the grid just before a clear, or at the end of the picture. It counts only if it differs
+  from what the previous clear left, or from a blank grid if there was none.
+- A file with no page is shown as it ends, which is blank or one color, and has no label.
+- A file with more than 20 pages, or more than 10,000 rows with anything on them in all its pages,
+  is an animation. Only its last page is shown, searched and compared. A row that a clear painted
+  has something on it.
+- A file's name matches all its pages. Labels such as "p2" aren't searched.
+- The front page's count of files, and a "+1", count each file once.
+- A tile goes by its first file and page. An open picture, and the list of its reworkings, go by the
+  file and page that I came by. A long name is cut short before its label is, except under `f`,
+  where it wraps.
+- `n` and `p` start at the page's top left, ignore the filter and do nothing at either end. They
+  aren't offered for an animation. One Esc goes back, however many pages were turned.
+- The list of files starts at its first line. Enter closes it, so Esc from the page that it opens
+  goes back to where I pressed `f`.
 
 Comparing and showing
 - Grids are identical if their cells' characters, colors and positions are. What can't be seen
