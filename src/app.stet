@@ -15,7 +15,7 @@ pub type Reworkings {
   // The page has the gallery's own list, so each picture has its own percentage.
   claim Int(@original) < @shown.pictures.size and @found == @shown.reworkings(@original)
 
-pub type Page = picture(Viewer) | reworkings(Reworkings)
+pub type Place = picture(Viewer) | reworkings(Reworkings)
 
 pub data Filter { typed: Text = "", scope: Scope = :both }
 
@@ -23,14 +23,14 @@ fn Filter.apply(self, shown: Gallery) -> List<PictureId> {
   shown.matching(Query.new(@typed, @scope))
 }
 
-// `selected` is a position in `matches`. `pages` are what the visitor has opened from there, of
+// `selected` is a position in `matches`. `places` are what the visitor has opened from there, of
 // which the last is on the screen.
 pub type App {
   pub readonly filter: Filter,
   pub readonly matches: List<PictureId>,
   pub selected: Size = 0,
   pub is_typing: Bool = false,
-  pub pages: List<Page> = [],
+  pub places: List<Place> = [],
   pub listing_files_of: PictureId? = none,
   shown: ProofOnly<Gallery>,
 }
@@ -53,22 +53,22 @@ pub fn App.set_filter(edit self, shown: Gallery, take filter: Filter) {
   @selected = @matches.find_where(id => id == chosen) else 0
 }
 
-pub fn App.open(edit self, picture: PictureId) { @pages.push(:picture(Viewer { picture })) }
+pub fn App.open(edit self, picture: PictureId) { @places.push(:picture(Viewer { picture })) }
 
 pub fn App.list_reworkings(edit self, shown: Gallery, original: PictureId) {
-  claim @pages.last() is some(:reworkings(page))
+  claim @places.last() is some(:reworkings(page))
     and page.original == original
     and identical(page.shown, shown)
 
   found = shown.reworkings(original)
-  @pages.push(:reworkings(Reworkings { original, found, shown: proof_only(shown) }))
+  @places.push(:reworkings(Reworkings { original, found, shown: proof_only(shown) }))
 }
 
-pub fn App.go_back(edit self) { _ = @pages.pop() }
+pub fn App.go_back(edit self) { _ = @places.pop() }
 
 // Returns the picture that's open or selected.
 pub fn App.current_picture(self) -> PictureId? {
-  match @pages.last() {
+  match @places.last() {
     none => @matches.get(@selected)
     some(:picture(viewer)) => viewer.picture
     some(:reworkings(reworkings)) => reworkings.found.get(reworkings.selected)?.picture

@@ -23,8 +23,8 @@ const rows_per_wheel_step = 3
 // This runs again after every key, so change the state only inside a handler, such as
 // `if ui.is_pressed(…)`.
 pub fn show(shown: Gallery, edit state: App) {
-  if edit state.pages.last() is some(page) {
-    match edit page {
+  if edit state.places.last() is some(place) {
+    match edit place {
       :picture(viewer) => picture_page(shown, edit viewer)
       :reworkings(reworkings) => reworkings_page(shown, edit reworkings)
     }
@@ -39,13 +39,13 @@ pub fn show(shown: Gallery, edit state: App) {
 
 fn shortcuts(shown: Gallery, edit state: App) {
   if state.current_picture() is some(id) {
-    is_open = state.pages.last() is some(:picture(_))
+    is_open = state.places.last() is some(:picture(_))
     if not is_open and ui.is_pressed(:enter, help: "open") { state.open(id) }
     if ui.is_pressed(:char('r'), help: "reworkings") { state.list_reworkings(shown, id) }
     if ui.is_pressed(:char('f'), help: "files") { state.listing_files_of = id }
   }
 
-  if not state.pages.is_empty() and ui.is_pressed(:escape, help: "back") { state.go_back() }
+  if not state.places.is_empty() and ui.is_pressed(:escape, help: "back") { state.go_back() }
   if ui.is_pressed(:char('q'), help: "quit") { ui.quit() }
 }
 

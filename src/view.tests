@@ -311,9 +311,9 @@ test "any keys work at any size, and Esc leads back to the front page" (
   }
 
   _ = visit.frame()
-  for _ in 0..visit.state.pages.size + 2 { _ = visit.press(escape) }
+  for _ in 0..visit.state.places.size + 2 { _ = visit.press(escape) }
   visit.session.resize((80, 24))
-  expect visit.tiles_after("").contains("cove.ans") and visit.state.pages.is_empty()
+  expect visit.tiles_after("").contains("cove.ans") and visit.state.places.is_empty()
 }
 
 test "whatever is pressed or clicked, q then quits or is typed into the filter" (seed: u64) {
