@@ -1,7 +1,6 @@
-import ./screen_file
 import ./screens { boxed, logo, old_text }
 
-fn artwork_of(rows: [Text]) -> Artwork { Artwork.new(screen_file.draw(screens.file(rows))) }
+fn artwork_of(rows: [Text]) -> Artwork { Artwork.new(screens.picture_of(screens.file(rows))) }
 
 fn share_artwork(a: [Text], b: [Text]) -> Bool { is_shared(artwork_of(a), artwork_of(b)) }
 

@@ -1,10 +1,12 @@
 // Plays a screen's commands onto a grid, as DOS's ANSI.SYS would, but on a page that never scrolls.
+// Each clear ends one page and starts the next.
 must only panic explicitly
 
 import sorted { SortedMap }
 import ./cp437
 import ./escapes { Command, Extent }
 import ./grid { Cell, Grid, Row }
+import ./pages { Pages }
 import ./pen { Pen }
 
 pub type Columns = Int where 1 <= it <= grid.max_width
@@ -25,6 +27,9 @@ type Canvas {
   cursor: Cursor = Cursor {},
   saved_cursor: Cursor = Cursor {},
   is_wrapping: Bool = true,
+
+  // What the last clear filled the first screenful with.
+  backdrop: Cell = grid.blank,
 }
   claim @rows.is_valid()
   claim every row: Row { (@rows.get(row)?.size else 0) <= grid.max_width }
@@ -36,19 +41,56 @@ spec fn Canvas.at(self, row: Row, column: Size) -> Cell {
 // The file used more rows at once than a grid can have.
 pub data TooLarge {}
 
-pub fn draw(bytes: [u8], mode: Mode = Mode {}) -> Grid {
+pub fn draw(bytes: [u8], mode: Mode = Mode {}) -> Pages {
   claim terminates
+  claim if succeeds { result.count > 0 }
 
   var canvas = Canvas { columns: mode.columns, pen: Pen.new(), rows: SortedMap.new() }, at = 0
+  var found = Pages.new(), is_just_cleared = false
   canvas.pen.has_bright_backgrounds = mode.has_bright_backgrounds
   while at < bytes.size {
     token = escapes.token_at(bytes, at)
-    canvas.apply(token.command)
+    is_clear = canvas.is_cleared_by(token.command)
+    if is_clear {
+      // Looking for a page between two clears would slow a long run of them by a third.
+      if not is_just_cleared and canvas.has_page() { found.add(Grid.new(canvas.rows)) }
+      canvas.clear()
+    } else {
+      canvas.apply(token.command)
+    }
+
     if canvas.rows.size > grid.max_lines { fail TooLarge {} }
-    at = token.end
+    (at, is_just_cleared) = (token.end, is_clear)
   }
 
-  Grid.new(canvas.rows)
+  // A file with no page is shown as it ends.
+  if canvas.has_page() or found.count == 0 { found.add(Grid.new(canvas.rows)) }
+  found
+}
+
+fn Canvas.is_cleared_by(self, command: Command) -> Bool {
+  command is :erase_screen(:whole)
+    or (command is :erase_screen(:from_cursor) and @cursor == Cursor { column: 0, row: 0 })
+}
+
+fn Canvas.clear(edit self) {
+  @erase_screen(:whole)
+  @backdrop = @pen.cell(cp437.space)
+}
+
+// Returns whether the canvas differs from what the last clear left.
+fn Canvas.has_page(self) -> Bool {
+  painted_rows = if @backdrop == grid.blank { 0 } else { screen_rows }
+  painted = List.filled(@columns, @backdrop)
+  for row in 0..painted_rows {
+    if @rows.get(row) != painted { return true }
+  }
+
+  for entry in @rows.iter() {
+    if entry.key >= painted_rows and entry.value.any(cell => cell != grid.blank) { return true }
+  }
+
+  false
 }
 
 fn Canvas.apply(edit self, command: Command) {

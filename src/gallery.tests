@@ -6,7 +6,7 @@ import ./screens { Stroke }
 test "any files can be hung, found by name and compared" (sources: List<List<u8>>) {
   files = List.filled_by(sources.size, at => DrawnFile {
     name: "<{at}>",
-    grid: screen_file.draw(sources[at]),
+    grid: screens.last_page(screen_file.draw(sources[at])),
   })
 
   shown = Gallery.new(files, :true_color)
@@ -20,7 +20,7 @@ test "any files can be hung, found by name and compared" (sources: List<List<u8>
 fn gallery_of(sources: [List<u8>]) -> Gallery {
   files = List.filled_by(sources.size, at => DrawnFile {
     name: "{at}",
-    grid: screen_file.draw(sources[at]),
+    grid: screens.last_page(screen_file.draw(sources[at])),
   })
 
   Gallery.new(files, :true_color)
@@ -47,7 +47,7 @@ fn random_logo(edit rng: random.Rng, style: Style) -> List<Text> {
   for _ in 0..5 {
     logo =
       List.filled_by(5, _ => List.filled_by(20, _ => copy pieces[rng.below(pieces.size)]).join(""))
-    bare = Artwork.new(screen_file.draw(screens.file(logo)))
+    bare = Artwork.new(screens.picture_of(screens.file(logo)))
     if artwork.is_shared(bare, bare) { return logo }
   }
 

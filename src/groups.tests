@@ -1,10 +1,11 @@
 import ./screen_file
+import ./screens
 
 // Returns the names in each group, for files that are named by their positions.
 fn grouped(sources: [Str]) -> List<Text> {
   files = List.filled_by(sources.size, at => DrawnFile {
     name: "{at}",
-    grid: screen_file.draw(sources[at]),
+    grid: screens.last_page(screen_file.draw(sources[at])),
   })
 
   group(files).map(found => found.names.join(" "))

@@ -2,8 +2,10 @@ import random
 import ./drawing
 import ./screens { Stroke }
 
+fn drawn_from(source: [u8]) -> Grid { screens.last_page(drawing.draw(source)) }
+
 fn likeness(a: [u8], b: [u8]) -> Percent {
-  between(Fingerprint.new(drawing.draw(a)), Fingerprint.new(drawing.draw(b)))
+  between(Fingerprint.new(drawn_from(a)), Fingerprint.new(drawn_from(b)))
 }
 
 // Returns 20 rows of overlapping boxes, in which each box is filled with one of `paints`.
@@ -139,7 +141,7 @@ test "likeness agrees with a plain count of patches" (seed: u64) {
     reworked.append(screens.random_strokes(edit rng, glyphs, has_backgrounds: true))
   }
 
-  (a, b) = (drawing.draw(screens.painted(original)), drawing.draw(screens.painted(reworked)))
+  (a, b) = (drawn_from(screens.painted(original)), drawn_from(screens.painted(reworked)))
   most = if letters(a) == letters(b) { 100 } else { 99 }
   expect between(Fingerprint.new(a), Fingerprint.new(b)) == min(plain_share(a, b), most)
 }

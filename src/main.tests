@@ -287,7 +287,7 @@ test "no drawn file or name gives orders to the terminal, on any page" (
   expect_no_orders(error_lines: 1)
 
   // The terminal shows the grid, and nothing else has moved or erased any of it.
-  drawn = screen_file.draw(source)
+  drawn = screens.last_page(screen_file.draw(source))
   screen = last_screen()
   for row, line in screen.lines()[1..23] {
     expect line.trim_end() == grid.Line { row, cells: drawn.cells(row) }.text().trim_end()

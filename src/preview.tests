@@ -1,9 +1,10 @@
 import ./drawing
+import ./screens { last_page }
 
 const red = Rgb { red: 0xaa, green: 0, blue: 0 }
 const dark = Rgb { red: 0, green: 0, blue: 0 }
 
-fn preview_of(source: [u8]) -> Preview { of(drawing.draw(source), :true_color) }
+fn preview_of(source: [u8]) -> Preview { of(last_page(drawing.draw(source)), :true_color) }
 
 test "a full screen is shrunk with everything in its place" {
   upper = "\x1b[41m{" ".repeat(40)}\x1b[44m{" ".repeat(40)}".repeat(10)
@@ -39,14 +40,14 @@ test "a blank picture is black" {
 
 test "every width has a preview" {
   columns = each(1..=255)
-  drawn = drawing.draw("\x1b[41m\x1b[2J", drawing.Mode { columns })
+  drawn = last_page(drawing.draw("\x1b[41m\x1b[2J", drawing.Mode { columns }))
   expect of(drawn, :true_color).pixels[0][0] != dark
 }
 
 test "only brown is previewed differently, and only with 16 colors" {
   (color, background) = (each(0..8), each(0..8))
   support = each(ColorSupport.no_color, :ansi16, :ansi256)
-  drawn = drawing.draw("\x1b[3{color};4{background}mWelcome")
+  drawn = last_page(drawing.draw("\x1b[3{color};4{background}mWelcome"))
   has_brown = color == 3 or background == 3
   expect (of(drawn, support) != of(drawn, :true_color)) == (has_brown and support is :ansi16)
 }

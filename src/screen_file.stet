@@ -5,7 +5,7 @@ must only panic explicitly
 import ./cp437
 import ./drawing { Columns, Mode }
 import ./escapes
-import ./grid { Grid }
+import ./pages { Pages }
 
 // DOS stopped showing a file at Ctrl-Z.
 const end_of_text = 0x1a
@@ -24,8 +24,9 @@ const columns_at = 96
 const comment_lines_at = 104
 const flags_at = 105
 
-pub fn draw(file: [u8]) -> Grid {
+pub fn draw(file: [u8]) -> Pages {
   claim terminates
+  claim if succeeds { result.count > 0 }
 
   (body, mode) = without_sauce(file)
   picture = body[..body.find_or_end(end_of_text)]

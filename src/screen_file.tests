@@ -1,3 +1,5 @@
+import ./screens { picture_of }
+
 fn sauce(columns: u16, flags: u8 = 0, comment_lines: u8 = 0, data_type: u8 = 1) -> List<u8> {
   var record = copy "SAUCE00{"Night Owl".pad_end(35)}{"Ann".pad_end(40)}19940317".bytes
   record.put_le32(0)
@@ -9,7 +11,7 @@ fn sauce(columns: u16, flags: u8 = 0, comment_lines: u8 = 0, data_type: u8 = 1) 
   record
 }
 
-test "nothing after Ctrl-Z is drawn" { expect draw("seen\x1aunseen").text() == "seen" }
+test "nothing after Ctrl-Z is drawn" { expect picture_of("seen\x1aunseen").text() == "seen" }
 
 test "the credits aren't drawn, even if the Ctrl-Z before them is missing" {
   picture = "art{each("\x1a", "")}"
@@ -20,21 +22,21 @@ test "the credits aren't drawn, even if the Ctrl-Z before them is missing" {
 
 test "a wrong count of comments takes nothing from the picture" {
   picture = "x".repeat(75)
-  expect draw(concat([picture, sauce(80, comment_lines: each(1, 255))])).text() == picture
+  expect picture_of(concat([picture, sauce(80, comment_lines: each(1, 255))])).text() == picture
 }
 
 test "the record sets the width and bright backgrounds" {
-  expect draw(concat(["x".repeat(200), sauce(160)])).width() == 160
+  expect picture_of(concat(["x".repeat(200), sauce(160)])).width() == 160
   expect draw(concat(["\x1b[5;44mx", sauce(80, flags: 1)])) == draw("\x1b[104mx")
 }
 
 test "a width that makes no sense is ignored" {
   record = each(sauce(0), sauce(256), sauce(65_535), sauce(40, data_type: 2))
-  expect draw(concat(["x".repeat(300), record])).width() == 80
+  expect picture_of(concat(["x".repeat(300), record])).width() == 80
 }
 
 test "any record can be read" (body: List<u8>, fields: [u8; 121]) {
-  expect draw(concat([body, "SAUCE00", fields])).width() <= 255
+  expect draw(concat([body, "SAUCE00", fields])).shown.all(page => page.width() <= 255)
 }
 
 test "a copy that was saved as UTF-8 is the same picture" {
@@ -50,13 +52,13 @@ test "that holds for each of the PC's characters, even if it's the only one" {
 }
 
 test "a no-break space is enough to show that a file is UTF-8" {
-  expect draw("Night\u{a0}Owl").text() == "Night Owl"
+  expect picture_of("Night\u{a0}Owl").text() == "Night Owl"
 }
 
 test "old art that happens to be valid UTF-8 is still old art" {
-  expect draw([0xdb, 0xb2, 0xc4, 0xb0]).text() == "█▓─░"
+  expect picture_of([0xdb, 0xb2, 0xc4, 0xb0]).text() == "█▓─░"
 }
 
 test "a character that a PC couldn't print is a question mark" {
-  expect draw("█ 日 \u{9b}2J \u{202e} a←[2Jb →").text() == "█ ? ?2J ? a?[2Jb →"
+  expect picture_of("█ 日 \u{9b}2J \u{202e} a←[2Jb →").text() == "█ ? ?2J ? a?[2Jb →"
 }

@@ -1,6 +1,18 @@
-// Parts of welcome screens, as rows, for the tests of reworkings.
+// Parts of welcome screens, as rows, and other helpers that the tests share.
 import random
 import ./cp437
+import ./grid { Grid }
+import ./pages { Pages }
+import ./screen_file
+
+pub fn last_page(drawn: Pages) -> Grid { drawn.shown[drawn.shown.size - 1] }
+
+// Returns the picture of a file that has only one.
+pub fn picture_of(source: [u8]) -> Grid {
+  drawn = screen_file.draw(source)
+  if drawn.count != 1 { panic("the file has {drawn.count} pages") }
+  drawn.shown[0]
+}
 
 pub const logo: List<Text> = [
   "██    ██  ██    ██████  ██    ██  ██████      ████    ██      ██  ██",

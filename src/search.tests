@@ -6,7 +6,7 @@ import ./screens
 
 fn finds(typed: Str, source: [u8], scope: Scope = :both) -> Bool {
   names: List<Text> = ["1994/LOGON.ANS", "spare.ans"]
-  Query.new(typed, scope).matches(Searchable.new(names, screen_file.draw(source)))
+  Query.new(typed, scope).matches(Searchable.new(names, screens.picture_of(source)))
 }
 
 test "every word has to be there, in any order or case" {
@@ -33,7 +33,7 @@ test "the scope keeps a search to names or to words" {
 test "what can't be seen isn't found" {
   source = each(
     "secret\rpublic",
-    "secret\x1b[2J",
+    "secret\x1b[1J",
     "secret\x1b[3D\x1b[K",
     "\x1b[30msecret",
     "\x1b[34;44msecret",
@@ -88,13 +88,19 @@ type Action =
   | erase_all
 
 // A file, and beside it what a visitor would see of it, in reading order and in lower case.
-type Page { source: Text = "", seen: List<u8> = List.filled(page_rows * page_columns, u8(' ')) }
+// `earlier` is what was seen just before each clear.
+type Page {
+  source: Text = "",
+  seen: List<u8> = List.filled(page_rows * page_columns, u8(' ')),
+  earlier: List<List<u8>> = [],
+}
 
 fn Page.act(edit self, action: Action, edit rng: random.Rng) {
   (at, ink) = (rng.below(@seen.size), Ink.all[rng.below(Ink.all.size)])
   line_start = at - at % page_columns
   line_end = line_start + page_columns
   @source.add("\x1b[{at / page_columns + 1};{at % page_columns + 1}H\x1b[{ink.code}m")
+  if action is :erase_all or (action is :erase_below and at == 0) { @earlier.push(@seen) }
   match action {
     :write => for place in at..min(at + 1 + rng.below(5), line_end) {
       letter = "abAB "[rng.below(5)]
@@ -120,18 +126,25 @@ fn short_words() -> List<Text> {
   List.filled_by(30, at => (at + 2).to_radix(2, 1)[1..].replace("0", "a").replace("1", "b"))
 }
 
-test "a search finds just the words that are left in view, however they got there" (seed: u64) {
+test "a search finds just the words that are left in view on each page" (seed: u64) {
   var rng = random.new(seed), page = Page {}
   for _ in 0..30 {
     page.act(
       if rng.below(4) > 0 { :write } else { Action.all[rng.below(Action.all.size)] },
       edit rng,
     )
-    text = Searchable.new([], screen_file.draw(page.source))
-    rows = page.seen.chunks(page_columns).map(row => row.utf8_lossy())
-    expect Query.new(rows.join(" "), :words).matches(text)
-    for word in short_words() {
-      expect Query.new(word, :words).matches(text) == rows.any(row => row.contains(word))
+
+    // This model has no colors, so it can't tell which of the pages without words count.
+    all_seen = (page.earlier + [copy page.seen]).filter(seen => not seen.trim().is_empty())
+    with_words = screen_file.draw(page.source).shown.filter(drawn => not drawn.text().is_blank())
+    expect with_words.size == all_seen.size
+    for at, seen in all_seen {
+      text = Searchable.new([], with_words[at])
+      rows = seen.chunks(page_columns).map(row => row.utf8_lossy())
+      expect Query.new(rows.join(" "), :words).matches(text)
+      for word in short_words() {
+        expect Query.new(word, :words).matches(text) == rows.any(row => row.contains(word))
+      }
     }
   }
 }

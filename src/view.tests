@@ -22,7 +22,11 @@ fn Visit.new(files: [(Str, Str)]) -> Visit {
 }
 
 fn Visit.of_bytes(files: [(Text, List<u8>)]) -> Visit {
-  drawn = files.map(((name, source)) => DrawnFile { name, grid: screen_file.draw(source) })
+  drawn = files.map(((name, source)) => DrawnFile {
+    name,
+    grid: screens.last_page(screen_file.draw(source)),
+  })
+
   shown = Gallery.new(drawn, :true_color)
   Visit { state: App.new(shown), shown, session: ui.Session.new((80, 24), theme) }
 }
@@ -174,7 +178,7 @@ test "q quits from the list of files" {
 }
 
 test "a blank picture says so when it's opened" {
-  var visit = Visit([("a.ans", "gone\x1b[2J")])
+  var visit = Visit([("a.ans", "gone\x1b[2K")])
   expect visit.press("\r").lines()[0].words().list() == ["a.ans", "blank"]
 }
 
@@ -354,7 +358,7 @@ fn names_for_filter(bar: Str) -> List<Text> {
 
 fn board_fingerprint(name: Str) -> Fingerprint {
   (_, text) = boards.first_where(board => board.0 == name) else panic("{name} isn't a board")
-  Fingerprint.new(screen_file.draw(text))
+  Fingerprint.new(screens.picture_of(text))
 }
 
 test "whatever is typed, the tiles match the filter, and each has its own percentage" (seed: u64) {
