@@ -42,7 +42,7 @@ fn find_files(top: io.Folder, edit problems: List<io.Error>) -> List<Text> {
 fn draw_file(top: io.Folder, name: Str) -> Outcome {
   bytes = top.read(name, max_bytes: max_file_bytes) catch e { return :unreadable(e) }
   pages = screen_file.draw(bytes) catch _ { return :unreadable(top.error(name, :too_large)) }
-  :drawn(DrawnFile { name, grid: pages.shown[pages.shown.size - 1] })
+  :drawn(DrawnFile { name, pages })
 }
 
 // Draws the files in the folder and below it. It fails only if the folder itself can't be read.

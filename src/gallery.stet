@@ -7,38 +7,42 @@ import ./artwork { Artwork }
 import ./grid { Grid }
 import ./groups { DrawnFile, Group }
 import ./likeness { Fingerprint, Percent }
+import ./origin { Origin }
 import ./preview { Preview }
 import ./search { Query, Searchable }
 
 pub type Picture {
   pub readonly grid: Grid,
-  pub readonly names: List<Text>,
+  pub readonly origins: List<Origin>,
   pub readonly preview: Preview,
   pub readonly text: Searchable,
   pub readonly fingerprint: Fingerprint,
   pub readonly artwork: Artwork,
-} where names.size > 0
-  // A picture is searched and compared by its own grid and names.
-  claim @text == Searchable.new(@names, @grid)
+} where origins.size > 0
+  // A picture is searched and compared by its own grid and its files' names.
+  claim @text == Searchable.new(@origins.map(origin => origin.name), @grid)
   claim @fingerprint == Fingerprint.new(@grid) and @artwork == Artwork.new(@grid)
 
 fn Picture.new(group: Group, support: ColorSupport) -> Picture {
   claim terminates
-  claim result.grid == group.grid and result.names == group.names
+  claim result.grid == group.grid and result.origins == group.origins
   claim result.preview == preview.of(group.grid, support)
 
   Picture {
     grid: group.grid,
-    names: group.names,
+    origins: group.origins,
     preview: preview.of(group.grid, support),
-    text: Searchable.new(group.names, group.grid),
+    text: Searchable.new(group.origins.map(origin => origin.name), group.grid),
     fingerprint: Fingerprint.new(group.grid),
     artwork: Artwork.new(group.grid),
   }
 }
 
 // A picture goes by the name of its first file.
-pub fn Picture.title(self) -> Str { @names[0] }
+pub fn Picture.title(self) -> Str { @origins[0].name }
+
+// A file counts once, however many of its pages draw the picture.
+pub fn Picture.file_count(self) -> Size { Set.of(@origins.map(origin => origin.file)).size }
 
 pub type PictureId = index of Gallery.pictures
 
@@ -46,6 +50,7 @@ pub type PictureId = index of Gallery.pictures
 pub type Gallery {
   pub readonly pictures: List<Picture>,
   pub readonly color_support: ColorSupport,
+  pub readonly file_count: Size,
   pub readonly left_out: Size,
 }
   // A picture is previewed by its own grid, in the terminal's colors.
@@ -57,23 +62,28 @@ pub type Gallery {
   }
 
 pub fn Gallery.new(files: [DrawnFile], color_support: ColorSupport, left_out: Size = 0) -> Gallery {
-  // No file goes missing, and none is listed under a picture that it doesn't draw.
-  claim every file in files {
-    any picture in result.pictures { picture.grid == file.grid and picture.names.has(file.name) }
-  }
-
-  claim every picture in result.pictures {
-    every name in picture.names {
-      any file in files { file.name == name and file.grid == picture.grid }
+  // No page goes missing, and none is listed under a picture that it doesn't draw.
+  claim every page in groups.shown_pages(files) {
+    any picture in result.pictures {
+      picture.grid == page.grid and picture.origins.has(page.origin)
     }
   }
 
-  // The front page's counts leave nothing out, and have nothing twice.
-  claim result.pictures.sum(picture => picture.names.size) == files.size
+  claim every picture in result.pictures {
+    every origin in picture.origins {
+      any page in groups.shown_pages(files) { page.origin == origin and page.grid == picture.grid }
+    }
+  }
+
+  // The lists of files and the front page's counts leave nothing out, and have nothing twice.
+  claim result.pictures.sum(picture => picture.origins.size)
+    == files.sum(file => file.pages.shown.size)
+  claim result.file_count == files.size
   claim result.left_out == left_out and result.color_support == color_support
 
-  pictures = cores.map(groups.group(files), group => Picture.new(group, color_support))
-  Gallery { pictures, color_support, left_out }
+  grouped = groups.group(groups.shown_pages(files))
+  pictures = cores.map(grouped, group => Picture.new(group, color_support))
+  Gallery { pictures, color_support, file_count: files.size, left_out }
 }
 
 pub fn Gallery.matching(self, query: Query) -> List<PictureId> {

@@ -6,21 +6,25 @@ import ./screens { Stroke }
 test "any files can be hung, found by name and compared" (sources: List<List<u8>>) {
   files = List.filled_by(sources.size, at => DrawnFile {
     name: "<{at}>",
-    grid: screens.last_page(screen_file.draw(sources[at])),
+    pages: screen_file.draw(sources[at]),
   })
 
   shown = Gallery.new(files, :true_color)
   for file in files {
-    [id] = shown.matching(Query.new(file.name, :names)) else panic("{file.name} isn't there once")
-    expect shown.pictures[id].grid == file.grid
-    expect shown.reworkings(id).all(found => shown.pictures[found.picture].grid != file.grid)
+    ids = shown.matching(Query.new(file.name, :names))
+    grids = Set.of(file.pages.shown)
+    expect ids.size == grids.size and Set.of(ids.map(id => shown.pictures[id].grid)) == grids
+    for id in ids {
+      expect shown.reworkings(id)
+        .all(found => shown.pictures[found.picture].grid != shown.pictures[id].grid)
+    }
   }
 }
 
 fn gallery_of(sources: [List<u8>]) -> Gallery {
   files = List.filled_by(sources.size, at => DrawnFile {
     name: "{at}",
-    grid: screens.last_page(screen_file.draw(sources[at])),
+    pages: screen_file.draw(sources[at]),
   })
 
   Gallery.new(files, :true_color)

@@ -1,22 +1,47 @@
-// Groups the files that draw the same picture.
+// Groups the pages that draw the same picture.
 must only panic explicitly
 
 import ./grid { Grid }
+import ./origin { Origin }
+import ./pages { Pages }
 
-pub data DrawnFile { name: Text, grid: Grid }
+pub data DrawnFile { name: Text, pages: Pages }
 
-// A grid, and the names of all the files that draw it.
-pub data Group { grid: Grid, names: List<Text> } where names.size > 0
+pub data DrawnPage { origin: Origin, grid: read Grid }
 
-pub fn group(files: [DrawnFile]) -> List<Group> {
-  // No file goes missing, and none is listed under a picture that it doesn't draw.
-  claim every file in files {
-    any found in result { found.grid == file.grid and found.names.has(file.name) }
+// Returns the pages that are shown, in order of file and then of page.
+pub fn shown_pages(files: [DrawnFile]) -> List<DrawnPage> {
+  var found = List<DrawnPage>()
+  for file, drawn in files {
+    pages = drawn.pages
+    for at, grid in pages.shown {
+      origin = Origin {
+        file,
+        name: drawn.name,
+        page: if pages.is_animation() { pages.count } else { at + 1 },
+        page_count: pages.count,
+        is_animation: pages.is_animation(),
+      }
+
+      found.push(DrawnPage { origin, grid })
+    }
+  }
+
+  found
+}
+
+// A grid, and all the pages that draw it.
+pub data Group { grid: Grid, origins: List<Origin> } where origins.size > 0
+
+pub fn group(pages: [DrawnPage]) -> List<Group> {
+  // No page goes missing, and none is listed under a picture that it doesn't draw.
+  claim every page in pages {
+    any found in result { found.grid == page.grid and found.origins.has(page.origin) }
   }
 
   claim every found in result {
-    every name in found.names {
-      any file in files { file.name == name and file.grid == found.grid }
+    every origin in found.origins {
+      any page in pages { page.origin == origin and page.grid == found.grid }
     }
   }
 
@@ -25,13 +50,13 @@ pub fn group(files: [DrawnFile]) -> List<Group> {
     every j in 0..i { result[i].grid != result[j].grid }
   }
 
-  // No file is listed twice.
-  claim result.sum(found => found.names.size) == files.size
+  // No page is listed twice.
+  claim result.sum(found => found.origins.size) == pages.size
 
-  by_grid = files.group_by(file => file.grid)
+  by_grid = pages.group_by(page => page.grid)
 
-  // The groups' sizes add up to the number of files.
-  proof sum_by_groups(files, file => file.grid, by_grid, _ => 1)
-  prove by_grid.entry_list().sum(entry => entry.value.size) == files.size
-  by_grid.map((grid, same) => Group { grid, names: same.map(file => file.name) })
+  // The groups' sizes add up to the number of pages.
+  proof sum_by_groups(pages, page => page.grid, by_grid, _ => 1)
+  prove by_grid.entry_list().sum(entry => entry.value.size) == pages.size
+  by_grid.map((grid, same) => Group { grid, origins: same.map(page => page.origin) })
 }

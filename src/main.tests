@@ -103,7 +103,8 @@ test "whatever the disk does, each file is either drawn or reported" {
   Fs.write_file("art/goodbye.ans", "So long")
   contents = simulate(() => folder.load("art") catch _ { none }) else return
   for (name, text) in [("welcome.ans", "Welcome aboard"), ("goodbye.ans", "So long")] {
-    is_drawn = contents.files.any(file => file.name == name and file.grid.text() == text)
+    is_drawn =
+      contents.files.any(file => file.name == name and file.pages == screen_file.draw(text))
     expect is_drawn != contents.problems.any(problem => problem.path.contains(name))
   }
 }
@@ -151,7 +152,7 @@ test "a dozen files that each erase 99,000 wide rows are left out, in little mem
 
   shown = tasks.isolated(limits: tasks.Limits { memory: 100_000_000 }, () => open_gallery("art"))
   expect shown.pictures.size == 4 and shown.left_out == 12
-  expect shown.pictures.sum(picture => picture.names.size) == 5
+  expect shown.pictures.sum(picture => picture.origins.size) == 5 and shown.file_count == 5
 }
 
 test "over 1,000,000 bytes of screen clears are left out at once" {
@@ -189,8 +190,9 @@ test "every file of a drawn folder is under its picture, or is reported" (
   }
 
   shown = open_gallery("art")
-  listed =
-    shown.pictures.flat_map(picture => picture.names.map(name => (copy name, picture.grid.text())))
+  listed = shown.pictures.flat_map(
+    picture => picture.origins.map(origin => (copy origin.name, picture.grid.text()))
+  )
   expect listed.size == expected.size and Map.of_pairs(listed) == expected
   expect shown.left_out == left_out.size
   expect left_out.all(name => Stderr.bytes.contains("art/{name}"))
@@ -205,7 +207,9 @@ test "nothing in a file or its name gives orders to the terminal" {
   file_details.make_symlink("nowhere", "art/{attack}.link")
   Stdin.after(1s, "f")
   Stdin.after(2s, "f\r")
-  Stdin.after(3s, "q")
+  Stdin.after(3s, "\x1b")
+  Stdin.after(4s, "\x1b[C\r")  // One of the bytes is a form feed, so there's a second page.
+  Stdin.after(5s, "q")
   expect main() == 0 and last_screen().contains("The end")
 
   // The terminal library resets the keyboard as it closes, and all the rest has to be drawing.
@@ -287,7 +291,7 @@ test "no drawn file or name gives orders to the terminal, on any page" (
   expect_no_orders(error_lines: 1)
 
   // The terminal shows the grid, and nothing else has moved or erased any of it.
-  drawn = screens.last_page(screen_file.draw(source))
+  drawn = screen_file.draw(source).shown[0]
   screen = last_screen()
   for row, line in screen.lines()[1..23] {
     expect line.trim_end() == grid.Line { row, cells: drawn.cells(row) }.text().trim_end()

@@ -170,13 +170,14 @@ fn file_name(path: Str) -> Str { path.cut_last('/').1 else path }
 
 fn summary(shown: Gallery) -> Text {
   pictures = shown.pictures.size.with_noun("picture", "pictures")
-  files = shown.pictures.sum(picture => picture.names.size).with_noun("file", "files")
+  files = shown.file_count.with_noun("file", "files")
   left_out = if shown.left_out > 0 { ", {shown.left_out} left out" } else { "" }
   "{pictures} in {files}{left_out}"
 }
 
 fn copies_mark(picture: Picture) -> Text {
-  if picture.names.size > 1 { " +{picture.names.size - 1}" } else { "" }
+  copies = picture.file_count() - 1
+  if copies > 0 { " +{copies}" } else { "" }
 }
 
 fn picture_page(shown: Gallery, edit viewer: Viewer) {
@@ -226,9 +227,9 @@ fn files_dialog(picture: Picture, edit state: App) {
   ui.dialog("files", "Files that draw this picture", width: :percent(80), () => {
     ui.scroll_list(
       "names",
-      picture.names.size,
+      picture.origins.size,
       height: :at_most(12),
-      at => ui.text(picture.names[at]),
+      at => ui.text(picture.origins[at].name),
     )
     if ui.is_pressed(:escape, help: "close") or ui.is_pressed(:char('f')) {
       state.listing_files_of = none

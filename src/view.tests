@@ -22,10 +22,7 @@ fn Visit.new(files: [(Str, Str)]) -> Visit {
 }
 
 fn Visit.of_bytes(files: [(Text, List<u8>)]) -> Visit {
-  drawn = files.map(((name, source)) => DrawnFile {
-    name,
-    grid: screens.last_page(screen_file.draw(source)),
-  })
+  drawn = files.map(((name, source)) => DrawnFile { name, pages: screen_file.draw(source) })
 
   shown = Gallery.new(drawn, :true_color)
   Visit { state: App.new(shown), shown, session: ui.Session.new((80, 24), theme) }
@@ -383,4 +380,44 @@ test "whatever is typed, the tiles match the filter, and each has its own percen
       expect words.filter(word => word.ends_with("%")).map(share => copy share) == shares
     }
   }
+}
+
+const tour = "Welcome\x1b[2JHouse rules\x1b[2JGoodbye\x1b[2J"
+
+fn tour_and_visit() -> Visit {
+  Visit([
+    ("tour.ans", tour),
+    ("visit.ans", "Welcome\x0cDoor games\x0cWelcome"),
+    ("w.ans", "\x1b[2JWelcome"),
+  ])
+}
+
+test "each page is a picture, and the filter works on one at a time" {
+  var visit = Visit([("tour.ans", tour)])
+  expect visit.press("").contains("3 pictures in 1 file")
+  (typed, count) = each(
+    ("rules", "1 match"),
+    ("tour", "3 matches"),
+    ("tour goodbye", "1 match"),
+    ("welcome goodbye", "0 matches"),
+    ("p2", "0 matches"),
+    ("page", "0 matches"),
+  )
+
+  expect visit.press("/{typed}").contains(" {count} in")
+}
+
+test "a file counts once, however many of its pages draw a picture" {
+  var visit = tour_and_visit()
+  screen = visit.press("")
+  expect screen.contains("4 pictures in 3 files") and screen.contains(" +2")
+  visit = Visit([("a.ans", "same\x0csame")])
+  expect visit.press("").contains("1 picture in 1 file") and not visit.press("").contains("+")
+}
+
+test "a clear at the end of each sample changes nothing" {
+  var plain = Visit.of_bytes(samples.map(((name, bytes)) => (copy name, copy bytes)))
+  var cleared =
+    Visit.of_bytes(samples.map(((name, bytes)) => (copy name, concat([bytes, "\x1b[2J"]))))
+  expect cleared.press("") == plain.press("")
 }
