@@ -38,8 +38,8 @@ fn Picture.new(group: Group, support: ColorSupport) -> Picture {
   }
 }
 
-// A picture goes by the name of its first file.
-pub fn Picture.title(self) -> Str { @origins[0].name }
+// A picture goes by its first file and page.
+pub fn Picture.first_origin(self) -> read Origin { @origins[0] }
 
 // A file counts once, however many of its pages draw the picture.
 pub fn Picture.file_count(self) -> Size { Set.of(@origins.map(origin => origin.file)).size }

@@ -139,6 +139,22 @@ test "a file of 10,000 rows is shown to its end, and one with a row more is repo
   expect Stderr.bytes.starts_with("gallery: left out \"art/b.ans\": ")
 }
 
+test "pages of 10,000 rows in all are shown, more are an animation, and one of more is left out" {
+  run_as_written()
+  (first, second, keys, expected) = each(
+    (5000, 5000, "", "2 pictures in 1 file"),
+    (5000, 5001, "", "1 picture in 1 file"),
+    (5000, 5001, "\r", "welcome.ans, last of 2 pages"),
+    (10_001, 5000, "", "0 pictures in 0 files, 1 left out"),
+  )
+
+  Fs.write_file("art/welcome.ans", "{"a\r\n".repeat(first)}\x0c{"b\r\n".repeat(second)}")
+  Stdin.after(1s, keys)
+  Stdin.after(2s, "q")
+  expect main() == 0 and last_screen().contains(expected)
+  expect Stderr.bytes.contains("left out \"art/welcome.ans\"") == (first > 10_000)
+}
+
 const samples = embed "../samples/"
 
 test "a dozen files that each erase 99,000 wide rows are left out, in little memory" {

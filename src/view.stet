@@ -16,6 +16,7 @@ const muted = Style { dim: true }
 
 const tile_width = preview.width + 2
 const tile_height = preview.height / 2 + 2
+const title_gap = 2
 const scroll_bar_width = 1
 const columns_per_step = 8
 const rows_per_wheel_step = 3
@@ -49,11 +50,20 @@ fn shortcuts(shown: Gallery, edit state: App) {
   if ui.is_pressed(:char('q'), help: "quit") { ui.quit() }
 }
 
-fn title_bar(title: Str, detail: Str) {
-  ui.row(gap: 2, () => {
-    ui.label(title, style: heading, width: :fill)
-    ui.label(detail, style: muted)
-  })
+// `label` follows the title, and is the last thing to be cut short.
+fn title_bar(title: Str, detail: Str, label: Str = "") {
+  ui.with_size(height: :fixed(1), (columns, _) => ui.row(gap: title_gap, () => {
+    beside_detail = columns - detail.size - title_gap
+    has_detail = label.is_empty() or label.size < beside_detail
+    room = if has_detail { beside_detail } else { columns }
+    ui.label(labelled(title, label, room), style: heading, width: :fill)
+    if has_detail { ui.label(detail, style: muted) }
+  }))
+}
+
+// Cuts the name short, if that's needed to fit its label into these columns too.
+fn labelled(name: Str, label: Str, columns: Int) -> Text {
+  tui.truncate(name, max(columns - label.size, 0)) + label
 }
 
 fn front_page(shown: Gallery, edit state: App) {
@@ -88,7 +98,8 @@ fn reworkings_page(shown: Gallery, edit reworkings: Reworkings) {
   }
 
   count = reworkings.found.size
-  title_bar("Reworkings of {shown.pictures[reworkings.original].title()}", "{count} found")
+  origin = shown.pictures[reworkings.original].first_origin()
+  title_bar("Reworkings of {origin.name}", "{count} found", origin.label())
   if count == 0 { return notice("No other screen looks like this one.") }
 
   // The component keeps this page's scrolling apart from the page that it was opened from.
@@ -159,10 +170,10 @@ fn tile(picture: Picture, note: Str, is_selected: Bool) {
     if is_selected { painting.paint_border(edit frame, heading) }
     painting.paint_preview(edit frame, 1, 1, picture.preview)
     frame.put(tile_width - 1 - note.size, 0, note, muted)
-    copies = copies_mark(picture)
-    name = tui.truncate(file_name(picture.title()), max(preview.width - copies.size, 0))
+    origin = picture.first_origin()
+    label = origin.short_label() + copies_mark(picture)
     style = if is_selected { Style { ..heading, reverse: true } } else { Style {} }
-    frame.put(1, tile_height - 1, name + copies, style)
+    frame.put(1, tile_height - 1, labelled(file_name(origin.name), label, preview.width), style)
   })
 }
 
@@ -182,7 +193,8 @@ fn copies_mark(picture: Picture) -> Text {
 
 fn picture_page(shown: Gallery, edit viewer: Viewer) {
   picture = shown.pictures[viewer.picture]
-  title_bar(picture.title() + copies_mark(picture), position(viewer, picture.grid))
+  origin = picture.first_origin()
+  title_bar(origin.name, position(viewer, picture.grid), origin.label() + copies_mark(picture))
   ui.with_size((columns, rows) => {
     scroll(edit viewer, picture.grid, columns, rows)
     ui.canvas((edit frame) => {
@@ -229,7 +241,7 @@ fn files_dialog(picture: Picture, edit state: App) {
       "names",
       picture.origins.size,
       height: :at_most(12),
-      at => ui.text(picture.origins[at].name),
+      at => ui.text(picture.origins[at].name + picture.origins[at].label()),
     )
     if ui.is_pressed(:escape, help: "close") or ui.is_pressed(:char('f')) {
       state.listing_files_of = none

@@ -421,3 +421,99 @@ test "a clear at the end of each sample changes nothing" {
     Visit.of_bytes(samples.map(((name, bytes)) => (copy name, concat([bytes, "\x1b[2J"]))))
   expect cleared.press("") == plain.press("")
 }
+
+// Returns the whole captions of the tiles that are in view after these keys.
+fn Visit.captions_after(edit self, keys: Str) -> List<Text> {
+  rows =
+    @press(keys).replace("╚", " ").replace("═", " ").replace("╝", " ").lines().map(row => copy row)
+  rows
+    .filter(row => row.contains(".ans") and not row.starts_with("Reworkings"))
+    .flat_map(row => row.split_text("  ").map(part => copy part.trim()))
+    .filter(caption => not caption.is_empty())
+}
+
+// Returns the title after these keys, without the detail on its right.
+fn Visit.title_after(edit self, keys: Str) -> Text { copy @press(keys).lines()[0].cut_text("  ").0 }
+
+test "a page's tile and title give its number, unless it's the file's only one" {
+  var visit = Visit([("a.ans", "Hello\x0c"), ("old/tour.ans", tour)])
+  expect visit.captions_after("") == ["a.ans", "tour.ans p1", "tour.ans p2", "tour.ans p3"]
+  expect visit.title_after("\r") == "a.ans"
+  _ = visit.press(escape)
+  expect visit.title_after("{right}{right}\r") == "old/tour.ans, page 2 of 3"
+  expect visit.title_after("r") == "Reworkings of old/tour.ans, page 2 of 3"
+}
+
+test "a picture goes by its first file and page" {
+  var visit = tour_and_visit()
+  expect visit.captions_after("")
+    == ["tour.ans p1 +2", "tour.ans p2", "tour.ans p3", "visit.ans p2"]
+  visit = Visit([("a.ans", "Goodbye"), ("tour.ans", tour)])
+  expect visit.captions_after("") == ["a.ans +1", "tour.ans p1", "tour.ans p2"]
+}
+
+test "a file with no page is shown as it ends, with no label" {
+  var visit = Visit([("a.ans", "\x1b[44m\x1b[2J")])
+  expect visit.captions_after("") == ["a.ans"] and visit.title_after("\r") == "a.ans"
+  expect visit.press("").contains("row 1 of 25, column 1 of 80")
+}
+
+test "words that were erased or hidden within a page aren't found" {
+  var visit = Visit([("a.ans", "secret\r\x1b[KHello\x0c\x1b[8mhidden")])
+  expect visit.captions_after("") == ["a.ans"] and visit.rows_after("\r").0 == "Hello"
+  _ = visit.press(escape)
+  expect visit.press("/{each("secret", "hidden")}").contains("0 matches")
+}
+
+test "a long name is cut short before the page number is" {
+  name = each("x", "日", "\t", "\x01", "e\u{301}").repeat(90)
+  var visit = Visit([(name, tour), ("z", "Welcome")])
+  expect visit.press("").contains("… p1 +1")
+  visit.session.resize((each(18, 30, 46, 47, 80), 24))
+  expect visit.press("\r").lines()[0].contains("…, page 1 of 3 +1")
+  expect visit.press("r").lines()[0].contains("…, page 1 of 3")
+}
+
+fn film(frames: Size) -> Text { List.filled_by(frames, at => "frame {at + 1}\x0c").join("") }
+
+test "an animation says so, and only its last page is shown and searched" {
+  var visit = Visit([("film.ans", film(20))])
+  expect visit.press("").contains("20 pictures in 1 file")
+  visit = Visit([("film.ans", film(21))])
+  expect visit.press("").contains("1 picture in 1 file")
+  expect visit.captions_after("") == ["film.ans last"]
+  expect visit.title_after("\r") == "film.ans, last of 21 pages"
+  expect visit.rows_after("").0 == "frame 21"
+  _ = visit.press(escape)
+  expect visit.press("/{each("20", "last")}").contains("0 matches")
+}
+
+test "so does its line under f, where another file's name is on the tile" {
+  var visit = Visit([("a.ans", "frame 1000"), ("film.ans", film(1000))])
+  expect visit.captions_after("") == ["a.ans +1"]
+  expect visit.press("f").contains("film.ans, last of 1,000 pages")
+}
+
+fn sample(name: Str) -> List<u8> {
+  (_, bytes) = samples.first_where(found => found.0 == name) else panic("{name} isn't a sample")
+  copy bytes
+}
+
+fn both_owls() -> (Text, List<u8>) {
+  ("both.ans", sample("owl-1991.ans") + sample("owl-1994.ans"))
+}
+
+test "pages of one file can be reworkings of each other" {
+  var visit = Visit.of_bytes([both_owls()])
+  expect visit.press("").contains("2 pictures in 1 file")
+  (keys, other) = each(("", "both.ans p2"), (right, "both.ans p1"))
+  expect visit.captions_after("{keys}r") == [other] and visit.press("").contains("91% alike")
+}
+
+test "pages are grouped with files of one page" {
+  names = ["cove.ans", "owl-1991.ans", "owl-1994.ans", "owl-spare.ans", "owl-xmas.ans"]
+  var visit = Visit.of_bytes([both_owls()] + names.map(name => (copy name, sample(name))))
+  expect visit.press("").contains("4 pictures in 6 files")
+  expect visit.captions_after("")
+    == ["both.ans p1 +2", "both.ans p2 +1", "cove.ans", "owl-xmas.ans"]
+}
