@@ -1,19 +1,24 @@
 // Where the visitor is in the gallery. This module knows nothing about the terminal.
-import ./gallery { Gallery, PictureId, Reworking }
+import ./gallery { Gallery, Page, PictureId, Reworking, Turn }
 import ./search { Query, Scope }
 
-// An open picture, and how far it has been scrolled.
-pub data Viewer { picture: PictureId, left: Size = 0, top: Size = 0 }
+// An open page, and how far it has been scrolled.
+pub data Viewer { page: Page, left: Size = 0, top: Size = 0 }
+
+pub fn Viewer.turn(edit self, shown: Gallery, turn: Turn) {
+  if shown.turned(@page.origin, turn) is some(page) { self = Viewer { page } }
+}
 
 // A picture's reworkings, and the position of the one that's selected.
 pub type Reworkings {
-  pub readonly original: PictureId,
+  pub readonly original: Page,
   pub readonly found: List<Reworking>,
   pub selected: Size = 0,
   shown: ProofOnly<Gallery>,
 }
   // The page has the gallery's own list, so each picture has its own percentage.
-  claim Int(@original) < @shown.pictures.size and @found == @shown.reworkings(@original)
+  claim Int(@original.picture) < @shown.pictures.size
+    and @found == @shown.reworkings(@original.picture)
 
 pub type Place = picture(Viewer) | reworkings(Reworkings)
 
@@ -53,26 +58,28 @@ pub fn App.set_filter(edit self, shown: Gallery, take filter: Filter) {
   @selected = @matches.find_where(id => id == chosen) else 0
 }
 
-pub fn App.open(edit self, picture: PictureId) { @places.push(:picture(Viewer { picture })) }
+pub fn App.open(edit self, page: Page) { @places.push(:picture(Viewer { page })) }
 
-pub fn App.list_reworkings(edit self, shown: Gallery, original: PictureId) {
-  claim @places.last() is some(:reworkings(page))
-    and page.original == original
-    and identical(page.shown, shown)
+pub fn App.list_reworkings(edit self, shown: Gallery, original: Page) {
+  claim @places.last() is some(:reworkings(listed))
+    and listed.original == original
+    and identical(listed.shown, shown)
 
-  found = shown.reworkings(original)
+  found = shown.reworkings(original.picture)
   @places.push(:reworkings(Reworkings { original, found, shown: proof_only(shown) }))
 }
 
 pub fn App.go_back(edit self) { _ = @places.pop() }
 
-// Returns the picture that's open or selected.
-pub fn App.current_picture(self) -> PictureId? {
-  match @places.last() {
+// Returns the page that's open, or the one that the selected tile goes by.
+pub fn App.current_page(self, shown: Gallery) -> Page? {
+  id = try match @places.last() {
     none => @matches.get(@selected)
-    some(:picture(viewer)) => viewer.picture
+    some(:picture(viewer)) => return viewer.page
     some(:reworkings(reworkings)) => reworkings.found.get(reworkings.selected)?.picture
   }
+
+  Page { picture: id, origin: shown.pictures[id].first_origin() }
 }
 
 // Returns the offset nearest to `wanted` at which a window stays on its content.

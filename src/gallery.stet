@@ -86,6 +86,24 @@ pub fn Gallery.new(files: [DrawnFile], color_support: ColorSupport, left_out: Si
   Gallery { pictures, color_support, file_count: files.size, left_out }
 }
 
+// One page of one file, and the picture that it draws.
+pub data Page { picture: PictureId, origin: Origin }
+
+pub table Turn | step: Int {
+  next         | 1
+  previous     | -1
+}
+
+// Returns the same file's next or previous page, if it has one that's shown.
+pub fn Gallery.turned(self, from: Origin, turn: Turn) -> Page? {
+  wanted = Origin { ..from, page: from.page + turn.step }
+  for id: PictureId, picture in @pictures {
+    if picture.origins.has(wanted) { return Page { picture: id, origin: wanted } }
+  }
+
+  none
+}
+
 pub fn Gallery.matching(self, query: Query) -> List<PictureId> {
   claim terminates
 

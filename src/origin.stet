@@ -5,6 +5,8 @@ must only panic explicitly
 // those of an animation that aren't shown.
 pub data Origin { file: Size, name: Text, page: Int, page_count: Size, is_animation: Bool }
 
+pub fn Origin.has_other_pages(self) -> Bool { @page_count > 1 and not @is_animation }
+
 // Returns what follows the file's name on a tile.
 pub fn Origin.short_label(self) -> Text {
   if @is_animation { return " last" }

@@ -39,11 +39,11 @@ pub fn show(shown: Gallery, edit state: App) {
 }
 
 fn shortcuts(shown: Gallery, edit state: App) {
-  if state.current_picture() is some(id) {
+  if state.current_page(shown) is some(page) {
     is_open = state.places.last() is some(:picture(_))
-    if not is_open and ui.is_pressed(:enter, help: "open") { state.open(id) }
-    if ui.is_pressed(:char('r'), help: "reworkings") { state.list_reworkings(shown, id) }
-    if ui.is_pressed(:char('f'), help: "files") { state.listing_files_of = id }
+    if not is_open and ui.is_pressed(:enter, help: "open") { state.open(page) }
+    if ui.is_pressed(:char('r'), help: "reworkings") { state.list_reworkings(shown, page) }
+    if ui.is_pressed(:char('f'), help: "files") { state.listing_files_of = page.picture }
   }
 
   if not state.places.is_empty() and ui.is_pressed(:escape, help: "back") { state.go_back() }
@@ -98,12 +98,12 @@ fn reworkings_page(shown: Gallery, edit reworkings: Reworkings) {
   }
 
   count = reworkings.found.size
-  origin = shown.pictures[reworkings.original].first_origin()
+  origin = reworkings.original.origin
   title_bar("Reworkings of {origin.name}", "{count} found", origin.label())
   if count == 0 { return notice("No other screen looks like this one.") }
 
   // The component keeps this page's scrolling apart from the page that it was opened from.
-  ui.component("reworkings of {Int(reworkings.original)}", () => {
+  ui.component("reworkings of {Int(reworkings.original.picture)}", () => {
     reworkings.selected = tiles(count, reworkings.selected, (at, is_selected) => {
       found = reworkings.found[at]
       tile(shown.pictures[found.picture], likeness_note(found.likeness), is_selected)
@@ -192,8 +192,13 @@ fn copies_mark(picture: Picture) -> Text {
 }
 
 fn picture_page(shown: Gallery, edit viewer: Viewer) {
-  picture = shown.pictures[viewer.picture]
-  origin = picture.first_origin()
+  if viewer.page.origin.has_other_pages() {
+    if ui.is_pressed(:char('n'), help: "next") { viewer.turn(shown, :next) }
+    if ui.is_pressed(:char('p'), help: "previous") { viewer.turn(shown, :previous) }
+  }
+
+  picture = shown.pictures[viewer.page.picture]
+  origin = viewer.page.origin
   title_bar(origin.name, position(viewer, picture.grid), origin.label() + copies_mark(picture))
   ui.with_size((columns, rows) => {
     scroll(edit viewer, picture.grid, columns, rows)

@@ -517,3 +517,56 @@ test "pages are grouped with files of one page" {
   expect visit.captions_after("")
     == ["both.ans p1 +2", "both.ans p2 +1", "cove.ans", "owl-xmas.ans"]
 }
+
+// Returns the title and the first row of the open picture after these keys.
+fn Visit.page_after(edit self, keys: Str) -> (Text, Text) {
+  (@title_after(keys), @rows_after("").0)
+}
+
+test "n and p turn the pages whatever the filter, and one Esc goes back" {
+  var visit = Visit([("tour.ans", tour)])
+  expect visit.page_after("/rules\r\r") == ("tour.ans, page 2 of 3", "House rules")
+  expect visit.page_after("n") == ("tour.ans, page 3 of 3", "Goodbye")
+  expect visit.page_after("n") == ("tour.ans, page 3 of 3", "Goodbye")
+  expect visit.page_after("pp") == ("tour.ans, page 1 of 3", "Welcome")
+  expect visit.page_after("p") == ("tour.ans, page 1 of 3", "Welcome")
+  expect visit.captions_after(escape) == ["tour.ans p2"]
+  expect visit.press("").contains("Filter: rules") and visit.press("").contains("1 match in")
+}
+
+test "they stay with their file through a page that others share, and r acts on that page" {
+  var visit = tour_and_visit()
+  expect visit.page_after("/door\r\rn") == ("visit.ans, page 3 of 3 +2", "Welcome")
+  expect visit.title_after("r") == "Reworkings of visit.ans, page 3 of 3"
+  _ = visit.press(escape)
+  expect visit.page_after("pp") == ("visit.ans, page 1 of 3 +2", "Welcome")
+  expect visit.page_after("n") == ("visit.ans, page 2 of 3", "Door games")
+  expect not visit.press("f").contains("tour.ans")
+}
+
+test "r lists the reworkings of the page that was turned to" {
+  var visit = Visit.of_bytes([both_owls()])
+  expect visit.captions_after("\rnr") == ["both.ans p1"]
+}
+
+test "a page starts at its top left, but a turn past the end doesn't move it" {
+  page = "{numbered_lines(60)}{".".repeat(70)}"
+  var visit = Visit([("a.ans", "{page}\x0c{page}")])
+  visit.session.resize((60, 24))
+  expect visit.press("\r{down}{right}p").contains("row 2 of 60, column 9")
+  expect visit.press("n").contains("row 1 of 60, column 1 ")
+  expect visit.press("{down}{right}n").contains("row 2 of 60, column 9")
+  expect visit.press("p").contains("row 1 of 60, column 1 ")
+}
+
+test "n and p are offered only in an open picture whose file has other pages to show" {
+  var visit = Visit([("a.ans", "Welcome"), ("film.ans", film(21)), ("tour.ans", tour)])
+  expect not visit.press(each("", right)).contains("n next")
+  screen = visit.press("\r")
+  expect not screen.contains("n next") and not screen.contains("p previous")
+  expect visit.press("n") == screen and visit.press("p") == screen
+  _ = visit.press(escape)
+  expect not visit.press(end).contains("n next")
+  keys = copy visit.press("\r").trim().lines().last() else ""
+  expect keys.contains("n next  p previous") and keys.ends_with("q quit")
+}
