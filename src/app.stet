@@ -22,6 +22,9 @@ pub type Reworkings {
 
 pub type Place = picture(Viewer) | reworkings(Reworkings)
 
+// The files and pages that draw a picture, and the position of the one that's selected.
+pub data FileList { picture: PictureId, selected: Size = 0 }
+
 pub data Filter { typed: Text = "", scope: Scope = :both }
 
 fn Filter.apply(self, shown: Gallery) -> List<PictureId> {
@@ -36,7 +39,7 @@ pub type App {
   pub selected: Size = 0,
   pub is_typing: Bool = false,
   pub places: List<Place> = [],
-  pub listing_files_of: PictureId? = none,
+  pub file_list: FileList? = none,
   shown: ProofOnly<Gallery>,
 }
   // The front page always has just the pictures that its filter lets through.

@@ -167,8 +167,8 @@ test "a dozen files that each erase 99,000 wide rows are left out, in little mem
   }
 
   shown = tasks.isolated(limits: tasks.Limits { memory: 100_000_000 }, () => open_gallery("art"))
-  expect shown.pictures.size == 4 and shown.left_out == 12
-  expect shown.pictures.sum(picture => picture.origins.size) == 5 and shown.file_count == 5
+  expect shown.pictures.size == 7 and shown.left_out == 12
+  expect shown.pictures.sum(picture => picture.origins.size) == 8 and shown.file_count == 6
 }
 
 test "over 1,000,000 bytes of screen clears are left out at once" {

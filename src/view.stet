@@ -1,14 +1,15 @@
 // What the screen shows, and what each key does.
 import extra/term_ui as ui
 import extra/tui { Style }
-import ./app { App, Reworkings, Viewer }
-import ./gallery { Gallery, Picture }
+import ./app { App, FileList, Reworkings, Viewer }
+import ./gallery { Gallery, Page, Picture }
 import ./grid { Grid }
 import ./likeness { Percent }
 import ./painting
 import ./preview
 
-// Tiles mark the selection themselves, since the usual reverse video would swap a preview's colors.
+// Tiles and lists mark the selection themselves, since the usual reverse video would swap a
+// preview's colors.
 pub const theme = ui.Theme { selection: Style {}, inactive_selection: Style {} }
 
 const heading = Style { color: :cyan, bold: true }
@@ -35,7 +36,7 @@ pub fn show(shown: Gallery, edit state: App) {
 
   if not state.is_typing { shortcuts(shown, edit state) }
   ui.key_help()
-  if state.listing_files_of is some(id) { files_dialog(shown.pictures[id], edit state) }
+  if state.file_list is some(list) { files_dialog(shown, list, edit state) }
 }
 
 fn shortcuts(shown: Gallery, edit state: App) {
@@ -43,7 +44,9 @@ fn shortcuts(shown: Gallery, edit state: App) {
     is_open = state.places.last() is some(:picture(_))
     if not is_open and ui.is_pressed(:enter, help: "open") { state.open(page) }
     if ui.is_pressed(:char('r'), help: "reworkings") { state.list_reworkings(shown, page) }
-    if ui.is_pressed(:char('f'), help: "files") { state.listing_files_of = page.picture }
+    if ui.is_pressed(:char('f'), help: "files") {
+      state.file_list = FileList { picture: page.picture }
+    }
   }
 
   if not state.places.is_empty() and ui.is_pressed(:escape, help: "back") { state.go_back() }
@@ -240,18 +243,20 @@ fn scroll(edit viewer: Viewer, drawn: Grid, columns: Size, rows: Size) {
   viewer.top = app.scrolled_to(top, drawn.height(), rows)
 }
 
-fn files_dialog(picture: Picture, edit state: App) {
+fn files_dialog(shown: Gallery, list: FileList, edit state: App) {
+  origins = shown.pictures[list.picture].origins
   ui.dialog("files", "Files that draw this picture", width: :percent(80), () => {
-    ui.scroll_list(
-      "names",
-      picture.origins.size,
-      height: :at_most(12),
-      at => ui.text(picture.origins[at].name + picture.origins[at].label()),
-    )
-    if ui.is_pressed(:escape, help: "close") or ui.is_pressed(:char('f')) {
-      state.listing_files_of = none
+    selected = ui.list("names", origins.size, list.selected, height: :at_most(12), at => {
+      ui.text(origins[at].name + origins[at].label(), style: Style { reverse: at == list.selected })
+    })
+
+    state.file_list = FileList { ..list, selected }
+    if ui.is_pressed(:enter, help: "open") {
+      state.open(Page { picture: list.picture, origin: origins[selected] })
+      state.file_list = none
     }
 
+    if ui.is_pressed(:escape, help: "close") or ui.is_pressed(:char('f')) { state.file_list = none }
     if ui.is_pressed(:char('q'), help: "quit") { ui.quit() }
     ui.key_help()
   })

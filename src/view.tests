@@ -202,6 +202,18 @@ fn owl_through_the_years() -> Visit {
   ])
 }
 
+// Keys that are pressed at random have pages to turn here too.
+fn any_kind_of_board() -> Visit {
+  Visit([
+    ("1991.ans", owl),
+    ("1993.ans", owl.replace("0134", "0199")),
+    ("1995.ans", "\x1b[1;35m{owl}"),
+    ("copy.ans", owl),
+    ("cove.ans", "Pirate Cove\nNo new users"),
+    ("tour.ans", "{owl}\x0cHouse rules\x0c{owl}"),
+  ])
+}
+
 test "r lists a picture's reworkings, with the most alike first" {
   var visit = owl_through_the_years()
   expect visit.tiles_after(each("r", "\rr")) == "1991.ans 1995.ans 1993.ans"
@@ -303,7 +315,7 @@ test "any keys work at any size, and Esc leads back to the front page" (
   columns: u8,
   rows: u8,
 ) {
-  var visit = owl_through_the_years()
+  var visit = any_kind_of_board()
   visit.session.resize((columns % 100, rows % 30))
   for choice in choices.first_items(30) {
     _ = visit.frame()
@@ -318,7 +330,7 @@ test "any keys work at any size, and Esc leads back to the front page" (
 }
 
 test "whatever is pressed or clicked, q then quits or is typed into the filter" (seed: u64) {
-  var rng = random.new(seed), visit = owl_through_the_years()
+  var rng = random.new(seed), visit = any_kind_of_board()
   for _ in 0..1 + rng.below(12) {
     _ = visit.frame()
     events = visit.session.active_events().filter(event => event != :key(:char('q'), :plain))
@@ -569,4 +581,93 @@ test "n and p are offered only in an open picture whose file has other pages to 
   expect not visit.press(end).contains("n next")
   keys = copy visit.press("\r").trim().lines().last() else ""
   expect keys.contains("n next  p previous") and keys.ends_with("q quit")
+}
+
+// Returns the lines of the list of files after these keys.
+fn Visit.files_after(edit self, keys: Str) -> List<Text> {
+  @press(keys)
+    .lines()
+    .filter_map(row => row.split_text("│").get(1).map(line => copy line.cut_text("┃").0.trim()))
+    .filter(line => line.contains(".ans"))
+}
+
+test "f has a line for each file and page, and Enter opens the one that's chosen" {
+  var visit = tour_and_visit()
+  expect visit.files_after("f")
+    == ["tour.ans, page 1 of 3", "visit.ans, page 1 of 3", "visit.ans, page 3 of 3", "w.ans"]
+  _ = visit.press("{down}{down}{up}")
+  expect ui.highlighted_text(visit.frame()).contains("visit.ans, page 1 of 3")
+  expect visit.page_after("\r") == ("visit.ans, page 1 of 3 +2", "Welcome")
+  expect visit.page_after("n") == ("visit.ans, page 2 of 3", "Door games")
+  expect visit.page_after("n") == ("visit.ans, page 3 of 3 +2", "Welcome")
+  expect visit.page_after("p") == ("visit.ans, page 2 of 3", "Door games")
+  expect visit.files_after(escape) == [] and visit.press("").contains("4 pictures in 3 files")
+}
+
+test "Esc from a file that was chosen goes back to where f was pressed" {
+  var visit = tour_and_visit()
+  expect visit.title_after("\rf{end}\r") == "w.ans +2" and not visit.press("").contains("n next")
+  expect visit.title_after(escape) == "tour.ans, page 1 of 3 +2"
+}
+
+test "the pages don't turn under the list of files" {
+  var visit = tour_and_visit()
+  expect visit.title_after("\rfnf") == "tour.ans, page 1 of 3 +2"
+}
+
+test "a long list of files scrolls to its end" {
+  var visit = Visit.of_bytes(List.filled_by(40, at => ("{at}.ans", copy "a\x0ca".bytes)))
+  expect visit.files_after("f{down.repeat(79)}").last() == "39.ans, page 2 of 2"
+  expect visit.title_after("\r") == "39.ans, page 2 of 2 +39"
+}
+
+// The files share a few pages, and some are animations. Every line under every tile is opened.
+test "every page is listed once, and n and p lead from it through just its own file" (seed: u64) {
+  var rng = random.new(seed)
+  files = List.filled_by(1 + rng.below(3), _ => {
+    List.filled_by([1, 2, 3, 4, 21][rng.below(5)], _ => "word{rng.below(3)}")
+  })
+
+  // Each file has a title and a first row for each page that's shown.
+  expected = List.filled_by(files.size, file => {
+    (name, count) = ("{file}.ans", files[file].size)
+    if count == 1 { return [(name, copy files[file][0])] }
+    if count == 21 { return [("{name}, last of 21 pages", copy files[file][20])] }
+    List.filled_by(count, at => ("{name}, page {at + 1} of {count}", copy files[file][at]))
+  })
+
+  var visit = Visit.of_bytes(List.filled_by(files.size, at => {
+    ("{at}.ans", copy files[at].join("\x0c").bytes)
+  }))
+
+  var reached = List<(Text, Text)>()
+  for tile_at in 0..visit.captions_after("").size {
+    lines = visit.files_after("{home}{right.repeat(tile_at)}f")
+    _ = visit.press(escape)
+    for line_at, line in lines {
+      own = expected[line.cut('.').0.to_int() else panic("{line} isn't a file")]
+      var at = own.find_where(page => page.0 == line) else panic("{line} isn't a page")
+      reached.push(own[at])
+      _ = visit.press("f{down.repeat(line_at)}\r")
+      for _ in 0..6 {
+        (title, row) = visit.page_after("")
+        expect (copy title.cut_text(" +").0, row) == own[at]
+        is_next = rng.below(2) == 0
+        _ = visit.press(if is_next { "n" } else { "p" })
+        at = (if is_next { at + 1 } else { at - 1 }).clamp(0, own.size - 1)
+      }
+
+      expect visit.press(escape).starts_with("Bulletin Board")
+    }
+  }
+
+  // The tiles are in order of their first pages, and so are the lines under each.
+  all = expected.flat_map(pages => copy pages)
+  expect reached == all.sorted_by(page => all.find_where(first => first.1 == page.1) else 0)
+}
+
+test "the lighthouse sample has a logo, the rules and a login" {
+  var visit = Visit.of_bytes(samples.map(((name, bytes)) => (copy name, copy bytes)))
+  expect visit.title_after("/rules\r\r") == "lighthouse.ans, page 2 of 3"
+  expect visit.press("p").contains("L I G H T") and visit.press("nn").contains("Login:")
 }
