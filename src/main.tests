@@ -179,6 +179,17 @@ test "over 1,000,000 bytes of screen clears are left out at once" {
   expect Stderr.bytes.starts_with("gallery: left out \"art/clears.ans\": ")
 }
 
+test "400,000 pages open in little time and memory" {
+  run_as_written()
+  set_time_limit(120s)
+  Fs.write_file("art/welcome.ans", "\x1b[44m{"x\x0c".repeat(400_000)}")
+  limits = tasks.Limits { cpu: :total(10s), memory: 20_000_000 }
+  shown = tasks.isolated(limits: limits, () => open_gallery("art"))
+  [picture] = shown.pictures else panic("it isn't one picture")
+  expect picture.grid == screens.picture_of("\x1b[44m\x1b[2Jx")
+  expect picture.first_origin().label() == ", last of 400,000 pages"
+}
+
 type Entry = screen(u8) | hidden | link | denied
 type Place = List<Bool> where it.size <= 3
 

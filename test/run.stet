@@ -65,6 +65,16 @@ fn fill_folder() {
   save("feeds", "\x1b[44m".pad_end(1_000_000, '\x0c'))
   save("tallest", widest("\x1b[44m{"\x1b[K\n\n".repeat(10_000)}"))
 
+  // These have nearly as many pages as a file can, and the most that are all shown.
+  save("film", "\x1b[44m{"x\x0c".repeat(400_000)}")
+  save("reel", widest("\x1b[44m{"y\x0c".repeat(499_933)}"))
+  save(
+    "book",
+    List
+      .filled_by(20, at => concat([long_text(u64(at + 10), rows: 499), "leaf{at + 1}x\x0c"]))
+      .join(""),
+  )
+
   // These are left out.
   io.open_to_write("art/disk.img", durable: false).resize(100_000_000)
   for size in [1_000_001, 4_000_000] { save("feeds{size}", "\x1b[44m".pad_end(size, '\x0c')) }
@@ -87,7 +97,7 @@ fn main() {
   :started(child) = exec.start("{program} art", options) else panic("it didn't start")
   terminal = Exec.stream(child, :input) else panic("it has no terminal")
   var screen = tui.Pane.new(80, 24, 0)
-  wait_for(terminal, edit screen, "5,011 pictures in 5,013 files, 15 left out", limit: 60s)
+  wait_for(terminal, edit screen, "5,033 pictures in 5,016 files, 15 left out", limit: 60s)
   steps = [
     ("/bedrock\r\r\x1b[F", "row 1965853376 of 1965853397"),
     ("\x1b", "1 match in"),
@@ -107,6 +117,12 @@ fn main() {
     ("\x1b", "1 match in"),
     ("/\x15allfiles\rr", "Reworkings of allfiles.ans"),
     ("", "0 found"),
+    ("\x1b", "1 match in"),
+    ("/\x15film.ans\r\r", "film.ans, last of 400,000 pages"),
+    ("\x1b", "film.ans last"),
+    ("/\x15leaf2x\r\r", "book.ans, page 2 of 20"),
+    ("nnnnnnnnnnnnnnnnnnnn\x1b[F", "leaf20x"),
+    ("pr", "Reworkings of book.ans, page 19 of 20"),
   ]
 
   for (keys, expected) in steps {
