@@ -6,6 +6,14 @@ import ./search { Query, Scope }
 pub data Viewer { page: Page, left: Size = 0, top: Size = 0 }
 
 pub fn Viewer.turn(edit self, shown: Gallery, turn: Turn) {
+  // Nothing takes the visitor to another file, and a new page starts at its top left.
+  claim @page.origin.file == old @page.origin.file
+  claim if shown.turned(old @page.origin, turn) is some(to) {
+    @page == to and @left == 0 and @top == 0
+  } else {
+    self == old self
+  }
+
   if shown.turned(@page.origin, turn) is some(page) { self = Viewer { page } }
 }
 

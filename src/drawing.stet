@@ -32,7 +32,8 @@ type Canvas {
   backdrop: Cell = grid.blank,
 }
   claim @rows.is_valid()
-  claim every row: Row { (@rows.get(row)?.size else 0) <= grid.max_width }
+  claim @cursor.column < @columns and @saved_cursor.column < @columns
+  claim every row: Row { (@rows.get(row)?.size else 0) <= @columns }
 
 spec fn Canvas.at(self, row: Row, column: Size) -> Cell {
   @rows.get(row)?.get(column) else grid.blank
@@ -73,20 +74,45 @@ fn Canvas.is_cleared_by(self, command: Command) -> Bool {
     or (command is :erase_screen(:from_cursor) and @cursor == Cursor { column: 0, row: 0 })
 }
 
+// What the last clear left at a place.
+spec fn Canvas.cleared_at(self, row: Row, column: Size) -> Cell {
+  if row < 25 and column < @columns { @backdrop } else { grid.blank }
+}
+
 fn Canvas.clear(edit self) {
+  claim every y: Row {
+    every x: Size { @at(y, x) == @cleared_at(y, x) }
+  }
+
   @erase_screen(:whole)
   @backdrop = @pen.cell(cp437.space)
 }
 
 // Returns whether the canvas differs from what the last clear left.
 fn Canvas.has_page(self) -> Bool {
+  claim result == not every y: Row {
+    every x: Size { @at(y, x) == @cleared_at(y, x) }
+  }
+
   painted_rows = if @backdrop == grid.blank { 0 } else { screen_rows }
   painted = List.filled(@columns, @backdrop)
   for row in 0..painted_rows {
-    if @rows.get(row) != painted { return true }
+    if @rows.get(row) != painted {
+      // A row that's too short differs in its last column.
+      prove @at(row, @columns - 1) != @backdrop or any x in 0..@columns { @at(row, x) != @backdrop }
+      return true
+    }
   }
 
-  for entry in @rows.iter() {
+  proof @rows.is_ascending_when_valid()
+  spec all = @rows.entries()
+  for at, entry in @rows.iter() {
+    invariant _rest.is_valid() and not _rest.is_reversed()
+    invariant at <= all.size and identical(_rest.entries(), all[at..])
+    invariant every i in 0..at {
+      all[i].key < painted_rows or every cell in all[i].value { cell == grid.blank }
+    }
+
     if entry.key >= painted_rows and entry.value.any(cell => cell != grid.blank) { return true }
   }
 
@@ -139,7 +165,7 @@ fn Canvas.put(edit self, code: u8) {
 }
 
 fn Canvas.fill(edit self, row: Row, start: Size, end: Size, cell: Cell) {
-  proved require end <= grid.max_width
+  proved require end <= @columns
   claim identical(self, Canvas { ..old self, rows: @rows })
   claim every y: Row {
     every x: Size {
@@ -176,7 +202,7 @@ fn Canvas.erase_line(edit self, extent: Extent) {
   claim every y: Row {
     every x in 0..@columns {
       if y == @cursor.row and is_within(extent, x - @cursor.column) {
-        @at(y, x).code == cp437.space
+        @at(y, x).code == cp437.space and @at(y, x) == @pen.cell(cp437.space)
       } else {
         @at(y, x) == (old self).at(y, x)
       }
@@ -195,6 +221,14 @@ fn Canvas.erase_screen(edit self, extent: Extent) {
         @at(y, x).code == cp437.space
       } else {
         @at(y, x) == (old self).at(y, x)
+      }
+    }
+  }
+
+  claim if extent is :whole {
+    every y: Row {
+      every x in 0..@columns {
+        @at(y, x) == if y < screen_rows { @pen.cell(cp437.space) } else { grid.blank }
       }
     }
   }
@@ -222,7 +256,9 @@ fn Canvas.paint_rows(edit self, start: Size, end: Size) {
   claim identical(self, Canvas { ..old self, rows: @rows })
   claim every y: Row {
     every x: Size {
-      @at(y, x) == (old self).at(y, x) or (start <= y < end and @at(y, x).code == cp437.space)
+      is_painted = start <= y < min(end, screen_rows) and x < @columns
+      erased = @pen.cell(cp437.space)
+      @at(y, x) == if is_painted and erased != grid.blank { erased } else { (old self).at(y, x) }
     }
   }
 

@@ -61,19 +61,20 @@ pub type Gallery {
     every j in 0..i { @pictures[i].grid != @pictures[j].grid }
   }
 
-pub fn Gallery.new(files: [DrawnFile], color_support: ColorSupport, left_out: Size = 0) -> Gallery {
-  // No page goes missing, and none is listed under a picture that it doesn't draw.
-  claim every page in groups.shown_pages(files) {
-    any picture in result.pictures {
-      picture.grid == page.grid and picture.origins.has(page.origin)
-    }
+// No page goes missing, and none is listed under a picture that it doesn't draw.
+spec fn Gallery.has_just_the_pages_of(self, files: [DrawnFile]) -> Bool {
+  is_complete = every origin: Origin {
+    groups.page_at(files, origin) is none
+      or any picture in @pictures { picture.origins.has(origin) }
   }
 
-  claim every picture in result.pictures {
-    every origin in picture.origins {
-      any page in groups.shown_pages(files) { page.origin == origin and page.grid == picture.grid }
-    }
+  is_complete and every picture in @pictures {
+    every origin in picture.origins { groups.page_at(files, origin) == picture.grid }
   }
+}
+
+pub fn Gallery.new(files: [DrawnFile], color_support: ColorSupport, left_out: Size = 0) -> Gallery {
+  claim result.has_just_the_pages_of(files)
 
   // The lists of files and the front page's counts leave nothing out, and have nothing twice.
   claim result.pictures.sum(picture => picture.origins.size)
@@ -96,12 +97,53 @@ pub table Turn | step: Int {
 
 // Returns the same file's next or previous page, if it has one that's shown.
 pub fn Gallery.turned(self, from: Origin, turn: Turn) -> Page? {
-  wanted = Origin { ..from, page: from.page + turn.step }
+  claim if result is some(to) {
+    to.origin == Origin { ..from, page: to.origin.page }
+      and to.origin.page == from.page + turn.step
+      and @pictures.get(Int(to.picture)) is some(picture)
+      and picture.origins.has(to.origin)
+  } else {
+    every picture in @pictures {
+      every origin in picture.origins {
+        origin != Origin { ..from, page: origin.page } or origin.page != from.page + turn.step
+      }
+    }
+  }
+
+  wanted = Origin { ..from, page: try Size.of(from.page + turn.step) }
   for id: PictureId, picture in @pictures {
     if picture.origins.has(wanted) { return Page { picture: id, origin: wanted } }
   }
 
   none
+}
+
+// From any page that's shown, a turn leads to that file's next or previous one, and to its picture.
+// It leads nowhere only at the file's ends, or in an animation.
+pub proof fn turning_follows_the_file(
+  shown: Gallery,
+  files: [DrawnFile],
+  from: Origin,
+  turn: Turn,
+) {
+  require shown.has_just_the_pages_of(files) and groups.page_at(files, from) is not none
+
+  spec pages = files[from.file].pages
+  spec number = if turn is :next { from.page + 1 } else { from.page - 1 }
+  claim if shown.turned(from, turn) returns found {
+    (found is none) == (pages.is_animation() or not 1 <= number <= pages.count)
+  }
+
+  claim if shown.turned(from, turn) is some(to) {
+    to.origin.file == from.file
+      and to.origin.page == number
+      and groups.page_at(files, to.origin) == shown.pictures.get(Int(to.picture))?.grid
+      and groups.page_at(files, to.origin) == pages.shown[number - 1]
+  }
+
+  prove if not pages.is_animation() and 1 <= number <= pages.count {
+    groups.page_at(files, Origin { ..from, page: number }) is not none
+  }
 }
 
 pub fn Gallery.matching(self, query: Query) -> List<PictureId> {

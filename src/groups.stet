@@ -9,8 +9,25 @@ pub data DrawnFile { name: Text, pages: Pages }
 
 pub data DrawnPage { origin: Origin, grid: read Grid }
 
+// Returns the page that an origin stands for, if it's to be shown and all of the origin is true.
+pub spec fn page_at(files: [DrawnFile], origin: Origin) -> Grid? {
+  file = try files.get(origin.file)
+  pages = file.pages
+  if origin.name != file.name or origin.page_count != pages.count { return none }
+  if origin.is_animation != pages.is_animation() { return none }
+  if not origin.is_animation { return pages.shown.get(origin.page - 1) }
+  if origin.page == pages.count { pages.shown.last() } else { none }
+}
+
 // Returns the pages that are shown, in order of file and then of page.
 pub fn shown_pages(files: [DrawnFile]) -> List<DrawnPage> {
+  claim every page in result { page_at(files, page.origin) == page.grid }
+  claim every origin: Origin {
+    page_at(files, origin) is none or any page in result { page.origin == origin }
+  }
+
+  claim result.size == files.sum(file => file.pages.shown.size)
+
   var found = List<DrawnPage>()
   for file, drawn in files {
     pages = drawn.pages

@@ -3,7 +3,7 @@ must only panic explicitly
 
 // `file` is the file's position in the folder. Pages are numbered from 1, and `page_count` takes in
 // those of an animation that aren't shown.
-pub data Origin { file: Size, name: Text, page: Int, page_count: Size, is_animation: Bool }
+pub data Origin { file: Size, name: Text, page: Size, page_count: Size, is_animation: Bool }
 
 pub fn Origin.has_other_pages(self) -> Bool { @page_count > 1 and not @is_animation }
 

@@ -8,19 +8,21 @@ const max_pages = 20
 const max_rows = 10_000
 
 // `count` and `rows` take in every page, and `shown` has the ones that are kept, in order.
-pub type Pages { pub readonly shown: List<Grid> = [], pub readonly count: Size = 0, rows: Size = 0 }
+pub type Pages { pub readonly shown: List<Grid> = [], pub readonly count: Size = 0, rows: i128 = 0 }
   // Every page is shown, unless the file is an animation.
   claim @shown.size == if @is_animation() { 1 } else { @count }
 
 pub fn Pages.new() -> Pages { Pages {} }
 
-pub fn Pages.is_animation(self) -> Bool { @count > max_pages or @rows > max_rows }
+pub fn Pages.is_animation(self) -> Bool {
+  // This spells out README.md's limits, so that a change to the code's shows.
+  claim result == (@count > 20 or @rows > 10_000)
+
+  @count > max_pages or @rows > max_rows
+}
 
 pub fn Pages.add(edit self, take page: Grid) {
   claim @count == old @count + 1 and @rows == old @rows + (old page).lines.size
-
-  // This spells out README.md's limits, so that a change to the code's shows.
-  claim @is_animation() == (@count > 20 or @rows > 10_000)
   claim @shown == if @is_animation() { [old page] } else { old @shown + [old page] }
 
   @count += 1
