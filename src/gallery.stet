@@ -82,8 +82,7 @@ pub fn Gallery.new(files: [DrawnFile], color_support: ColorSupport, left_out: Si
   claim result.file_count == files.size
   claim result.left_out == left_out and result.color_support == color_support
 
-  grouped = groups.group(groups.shown_pages(files))
-  pictures = cores.map(grouped, group => Picture.new(group, color_support))
+  pictures = cores.map(groups.group(files), group => Picture.new(group, color_support))
   Gallery { pictures, color_support, file_count: files.size, left_out }
 }
 

@@ -7,8 +7,6 @@ import ./pages { Pages }
 
 pub data DrawnFile { name: Text, pages: Pages }
 
-pub data DrawnPage { origin: Origin, grid: read Grid }
-
 // Returns the page that an origin stands for, if it's to be shown and all of the origin is true.
 pub spec fn page_at(files: [DrawnFile], origin: Origin) -> Grid? {
   file = try files.get(origin.file)
@@ -20,46 +18,57 @@ pub spec fn page_at(files: [DrawnFile], origin: Origin) -> Grid? {
 }
 
 // Returns the pages that are shown, in order of file and then of page.
-pub fn shown_pages(files: [DrawnFile]) -> List<DrawnPage> {
-  claim every page in result { page_at(files, page.origin) == page.grid }
-  claim every origin: Origin {
-    page_at(files, origin) is none or any page in result { page.origin == origin }
-  }
-
+fn shown_pages(files: [DrawnFile]) -> List<Origin> {
+  claim every origin in result { page_at(files, origin) is not none }
+  claim every origin: Origin { page_at(files, origin) is none or result.has(origin) }
   claim result.size == files.sum(file => file.pages.shown.size)
 
-  var found = List<DrawnPage>()
+  var found = List<Origin>()
   for file, drawn in files {
+    invariant every origin: Origin {
+      origin.file >= file or page_at(files, origin) is none or found.has(origin)
+    }
+
     pages = drawn.pages
-    for at, grid in pages.shown {
-      origin = Origin {
+    for at in 0..pages.shown.size {
+      invariant every origin: Origin {
+        is_done = origin.file < file or (origin.file == file and position(origin) < at)
+        not is_done or page_at(files, origin) is none or found.has(origin)
+      }
+
+      found.push(Origin {
         file,
         name: drawn.name,
         page: if pages.is_animation() { pages.count } else { at + 1 },
         page_count: pages.count,
         is_animation: pages.is_animation(),
-      }
-
-      found.push(DrawnPage { origin, grid })
+      })
     }
   }
 
   found
 }
 
+// Returns where a page is among those that its file shows.
+fn position(origin: Origin) -> Int {
+  if origin.is_animation { 0 } else { origin.page - 1 }
+}
+
+fn grid_of(files: [DrawnFile], origin: Origin) -> Grid? {
+  files.get(origin.file)?.pages.shown.get(position(origin))
+}
+
 // A grid, and all the pages that draw it.
 pub data Group { grid: Grid, origins: List<Origin> } where origins.size > 0
 
-pub fn group(pages: [DrawnPage]) -> List<Group> {
+pub fn group(files: [DrawnFile]) -> List<Group> {
   // No page goes missing, and none is listed under a picture that it doesn't draw.
-  claim every page in pages {
-    any found in result { found.grid == page.grid and found.origins.has(page.origin) }
+  claim every origin: Origin {
+    page_at(files, origin) is none or any found in result { found.origins.has(origin) }
   }
 
   claim every found in result {
-    every origin in found.origins {
-      any page in pages { page.origin == origin and page.grid == found.grid }
-    }
+    every origin in found.origins { page_at(files, origin) == found.grid }
   }
 
   // No picture is shown twice.
@@ -68,12 +77,16 @@ pub fn group(pages: [DrawnPage]) -> List<Group> {
   }
 
   // No page is listed twice.
-  claim result.sum(found => found.origins.size) == pages.size
+  claim result.sum(found => found.origins.size) == files.sum(file => file.pages.shown.size)
 
-  by_grid = pages.group_by(page => page.grid)
+  all = shown_pages(files)
+  by_grid = all.group_by(origin => grid_of(files, origin))
 
   // The groups' sizes add up to the number of pages.
-  proof sum_by_groups(pages, page => page.grid, by_grid, _ => 1)
-  prove by_grid.entry_list().sum(entry => entry.value.size) == pages.size
-  by_grid.map((grid, same) => Group { grid, origins: same.map(page => page.origin) })
+  proof sum_by_groups(all, origin => grid_of(files, origin), by_grid, _ => 1)
+  prove by_grid.entry_list().sum(entry => entry.value.size) == all.size
+  by_grid.map((grid, origins) => Group {
+    grid: grid else panic("a shown page has a grid"),
+    origins,
+  })
 }

@@ -7,7 +7,7 @@ fn grouped(sources: [Str]) -> List<Text> {
     pages: screen_file.draw(sources[at]),
   })
 
-  group(shown_pages(files)).map(found => found.origins.map(origin => origin.name).join(" "))
+  group(files).map(found => found.origins.map(origin => origin.name).join(" "))
 }
 
 test "files are one picture however they drew it" {
