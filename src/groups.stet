@@ -25,10 +25,6 @@ fn shown_pages(files: [DrawnFile]) -> List<Origin> {
 
   var found = List<Origin>()
   for file, drawn in files {
-    invariant every origin: Origin {
-      origin.file >= file or page_at(files, origin) is none or found.has(origin)
-    }
-
     pages = drawn.pages
     for at in 0..pages.shown.size {
       invariant every origin: Origin {
