@@ -1,8 +1,9 @@
 # Notes
 
 ## Open questions
-1. Is `f` enough to tell you of an animation whose last page an earlier file also draws? That tile
-   goes by the earlier file, as "a.ans +1", so only the list of files says "last of 21 pages".
+1. If you start the gallery inside the folder of screens, may a save replace a file there? That file
+   could be an original, as when rules.txt saves as rules.txt, so rule 8 wins and the page isn't
+   saved. Nor is it if the file is an earlier visit's save, which can't be told from an original.
 
 ## Rules that must always hold
 1. Nothing in a file, or in its name, can give orders to my terminal.
@@ -21,6 +22,9 @@
    that has color.
 10. From any page, `n` and `p` reach every shown page of that file, in order, and never another
     file's.
+11. The saved text has just the characters that I can see on that page, each in its own row and
+    column.
+12. I'm told "Saved" only if the whole text is in the file.
 
 ## Other rules
 Files
@@ -64,10 +68,28 @@ Pages
 - A tile goes by its first file and page. An open picture, and the list of its reworkings, go by the
   file and page that I came by. A long name is cut short before its label is, except under `f`,
   where it wraps.
+- So if an earlier file also draws an animation's last page, only `f` tells of the animation.
 - `n` and `p` start at the page's top left, ignore the filter and do nothing at either end. They
   aren't offered for an animation. One Esc goes back, however many pages were turned.
 - The list of files starts at its first line. Enter closes it, so Esc from the page that it opens
   goes back to where I pressed `f`.
+
+Saving
+- `s` saves the whole open page, as UTF-8 with an LF after each row. Spaces at the end of a line are
+  dropped, colored or not, and so are empty lines at the end.
+- The name is the title's file, without its subfolders and with ".txt" from its last dot on. A file
+  with several pages, or an animation, adds the page's number, with no commas: "film-p1000.txt".
+- A picture of more than 10,000 rows, as its title counts them, isn't saved, even if the last of
+  them have only colored spaces.
+- The file goes in the folder that I started from, and replaces a file of that name, whose
+  permissions it keeps. It doesn't replace a folder, a link, a device or a write-protected file.
+- Within the folder of screens, a save can add a file, which is a screen at the next start. There it
+  replaces only a file that this visit saved, and that hasn't changed since.
+- "Saved" or "Not saved:" stays until the next key, which also does its usual job. The mouse and a
+  resize leave it there.
+- If the disk fails just after the file is in place, the line is "Saved a.txt, but the disk may not
+  keep it".
+- A save that's killed leaves the old file or the new one, and perhaps a hidden ".saving-….txt".
 
 Comparing and showing
 - Grids are identical if their cells' characters, colors and positions are. What can't be seen
