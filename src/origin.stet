@@ -5,6 +5,9 @@ must only panic explicitly
 // those of an animation that aren't shown.
 pub data Origin { file: Size, name: Text, page: Size, page_count: Size, is_animation: Bool }
 
+// Returns the file's name without its subfolders.
+pub fn Origin.file_name(self) -> Str { @name.cut_last('/').1 else @name }
+
 pub fn Origin.has_other_pages(self) -> Bool { @page_count > 1 and not @is_animation }
 
 // Returns what follows the file's name on a tile.

@@ -176,11 +176,9 @@ fn tile(picture: Picture, note: Str, is_selected: Bool) {
     origin = picture.first_origin()
     label = origin.short_label() + copies_mark(picture)
     style = if is_selected { Style { ..heading, reverse: true } } else { Style {} }
-    frame.put(1, tile_height - 1, labelled(file_name(origin.name), label, preview.width), style)
+    frame.put(1, tile_height - 1, labelled(origin.file_name(), label, preview.width), style)
   })
 }
-
-fn file_name(path: Str) -> Str { path.cut_last('/').1 else path }
 
 fn summary(shown: Gallery) -> Text {
   pictures = shown.pictures.size.with_noun("picture", "pictures")
