@@ -1,0 +1,67 @@
+// Saves pages as text, in the folder that the gallery was started from.
+import file_details
+import io
+import system { FsError }
+import ./grid { Grid }
+import ./origin { Origin }
+import ./plain_text
+
+// A few bytes can move the cursor down by millions of rows, and each would be a line.
+pub const max_rows = 10_000
+
+// After `unsynced` the whole text is in the file, but a power cut could undo the save.
+pub type Outcome = saved | unsynced | too_tall | gallery_file | failed(FsError)
+
+pub data Report { name: Text, outcome: Outcome }
+
+// `screens` is the gallery's folder. `saved` has the files that this visit wrote, as it left them.
+pub type Saver { screens: Path, saved: Map<Text, io.Stat> = Map() }
+
+pub fn Saver.new(screens: Path) -> Saver { Saver { screens } }
+
+pub fn Saver.save(edit self, drawn: Grid, source: Origin) -> Report {
+  name = plain_text.name(source)
+  if drawn.height() > max_rows { return Report { name, outcome: :too_tall } }
+  outcome = @write(name, plain_text.of(drawn)) catch e { :failed(e.reason) }
+  Report { name, outcome }
+}
+
+fn Saver.write(edit self, name: Str, text: Str) -> Outcome {
+  path: Path = "./{name}"
+  if io.stat_no_follow(path) is some(found) {
+    check_replaceable(path)
+
+    // The gallery may have been started among its own screens, some of which end in .txt.
+    if @saved.get(name) != found and io.is_within(path, @screens) { return :gallery_file }
+  }
+
+  @saved[name] = put_in_place(path, text)
+  io.sync_parent(path) catch _ { return :unsynced }
+  :saved
+}
+
+// A rename would replace a link or a write-protected file without complaint.
+fn check_replaceable(path: Path) {
+  found = file_details.metadata(path, follow: false) else return
+  match found.kind {
+    :file => if (found.mode & 0o222) == 0 { fail io.error(path, :denied) }
+    :folder => fail io.error(path, :is_folder)
+    :link => fail io.error(path, :link)
+    else => fail io.error(path, :not_file)
+  }
+}
+
+// If this fails, the file is as it was. `io.save` can fail after it has replaced the file, and
+// gives a long name a draft that package.stet's `*.txt` doesn't allow.
+fn put_in_place(path: Path, text: Str) -> io.Stat {
+  draft: Path = "./.saving-{Random.below(1 << 62)}.txt"
+  io.stage(path, text, at: draft)
+  {
+    written = io.stat(draft) else fail io.error(draft, :missing)
+    io.rename(draft, path, durable: false)
+    written
+  } catch e {
+    as_cleanup(() => io.remove(draft)) catch _ {}  // `e` is the failure to report.
+    fail e
+  }
+}
