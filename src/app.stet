@@ -1,5 +1,6 @@
 // Where the visitor is in the gallery. This module knows nothing about the terminal.
 import ./gallery { Gallery, Page, PictureId, Reworking, Turn }
+import ./saving { Report, Saver }
 import ./search { Query, Scope }
 
 // An open page, and how far it has been scrolled.
@@ -40,7 +41,7 @@ fn Filter.apply(self, shown: Gallery) -> List<PictureId> {
 }
 
 // `selected` is a position in `matches`. `places` are what the visitor has opened from there, of
-// which the last is on the screen.
+// which the last is on the screen. `last_save` is kept until the next key.
 pub type App {
   pub readonly filter: Filter,
   pub readonly matches: List<PictureId>,
@@ -48,15 +49,17 @@ pub type App {
   pub is_typing: Bool = false,
   pub places: List<Place> = [],
   pub file_list: FileList? = none,
+  pub readonly last_save: Report? = none,
+  saver: Saver,
   shown: ProofOnly<Gallery>,
 }
   // The front page always has just the pictures that its filter lets through.
   claim @matches == @shown.matching(Query.new(@filter.typed, @filter.scope))
 
-pub fn App.new(shown: Gallery) -> App {
+pub fn App.new(shown: Gallery, take saver: Saver) -> App {
   claim identical(result.shown, shown) and result.filter == Filter {}
 
-  App { filter: Filter {}, matches: Filter {}.apply(shown), shown: proof_only(shown) }
+  App { filter: Filter {}, matches: Filter {}.apply(shown), saver, shown: proof_only(shown) }
 }
 
 // The selection stays on its picture, if that still matches.
@@ -79,6 +82,12 @@ pub fn App.list_reworkings(edit self, shown: Gallery, original: Page) {
   found = shown.reworkings(original.picture)
   @places.push(:reworkings(Reworkings { original, found, shown: proof_only(shown) }))
 }
+
+pub fn App.save(edit self, shown: Gallery, page: Page) {
+  @last_save = @saver.save(shown.pictures[page.picture].grid, page.origin)
+}
+
+pub fn App.forget_save(edit self) { @last_save = none }
 
 pub fn App.go_back(edit self) { _ = @places.pop() }
 

@@ -9,11 +9,12 @@ import extra/term_ui as ui
 import ./app { App }
 import ./folder
 import ./gallery { Gallery }
+import ./saving { Saver }
 import ./screen_file
 import ./view
 
-// The gallery never changes a file.
-claim never uses files except [files.read]
+// The gallery changes no file except by saving a page.
+claim never uses files except [files.read, Saver.save]
 
 // One byte can repaint a whole screen, so no file is drawn that's over README.md's limit.
 claim before screen_file.draw(file) { file.size <= 1_000_000 }
@@ -32,8 +33,8 @@ Options is cli.Cli { folder as "FOLDER" }
 const time_to_stop = 5s
 
 // Takes over the terminal, runs the view until it ends, and then puts the terminal back.
-fn run_on_screen(shown: Gallery) -> ui.Ending {
-  var state = App.new(shown)
+fn run_on_screen(shown: Gallery, take saver: Saver) -> ui.Ending {
+  var state = App.new(shown, saver)
   options = ui.Options { theme: view.theme }
   (ending, received) = terminal.full_screen(time_to_stop, screen => with ScreenIo = screen.io() {
     ui.run(edit state, options, (edit draft, edit provider) => with ui.View = edit provider {
@@ -61,7 +62,7 @@ fn open_gallery(path: Path) -> Gallery {
 fn main() -> u8 {
   options = cli.read<Options>("gallery") catch e { return cli.report(e) }
   shown = open_gallery(options.folder.path()) catch e { return io.report(1, "gallery: {e}") }
-  ending = run_on_screen(shown) catch e {
+  ending = run_on_screen(shown, Saver(options.folder.path())) catch e {
     return io.report(1, "gallery: can't use the terminal: {e}")
   }
 

@@ -69,6 +69,34 @@ test "it needs a folder" {
   expect main() == 2
 }
 
+// Runs the gallery, opens the first picture and saves it. Returns the bottom line after that.
+fn save_first_picture() -> Text {
+  Stdout.out.clear()
+  Stdin.after(1s, "\rs")
+  Signals.after(2s, :term)  // A key would take the message away.
+  _ = main()
+  copy last_screen().lines()[23]
+}
+
+test "a page is saved where the gallery was started, and a later visit replaces it" {
+  run_as_written()
+  Fs.write_file("art/hello.ans", concat(["\x1b[1;31mHello\x1b[3;3H", [0xc9, 0xcd, 0xbb]]))
+  Stdin.after(1s, "\rsq")
+  expect main() == 0 and io.read("hello.txt").size == 19
+  Fs.write_file("art/hello.ans", "Bye")
+  expect save_first_picture() == "Saved hello.txt" and io.read_text("hello.txt") == "Bye\n"
+  expect io.list_names(".") == ["art", "hello.txt"]
+}
+
+test "a screen isn't saved over itself" {
+  run_as_written()
+  Env.arguments = ["."]
+  Fs.write_file("a.txt", "\x1b[31mOwl")
+  expect save_first_picture()
+    == "Not saved: it would replace a file in the gallery's folder (a.txt)"
+  expect io.read_text("a.txt") == "\x1b[31mOwl"
+}
+
 test "subfolders are searched, and hidden files aren't" {
   run_as_written()
   for name in ["1994/logon", ".listing", ".git/config", "1994/.backup"] {
@@ -312,8 +340,11 @@ test "no drawn file or name gives orders to the terminal, on any page" (
   Fs.write_file("{path}.red", concat(["\x1b[31m", source]))
   file_details.make_symlink("nowhere", system.any_path("{path}.link"))
 
-  // This lists the files, then the reworkings, and then opens the picture.
-  for second, keys in ["f", "f", "r", "\x1b", "\r", "q"] { Stdin.after(1s * (second + 1), keys) }
+  // This lists the files, then the reworkings, and then opens the picture and saves it.
+  for second, keys in ["f", "f", "r", "\x1b", "\r", "s", "q"] {
+    Stdin.after(1s * (second + 1), keys)
+  }
+
   expect main() == 0
   expect_no_orders(error_lines: 1)
 
@@ -322,6 +353,14 @@ test "no drawn file or name gives orders to the terminal, on any page" (
   screen = last_screen()
   for row, line in screen.lines()[1..23] {
     expect line.trim_end() == grid.Line { row, cells: drawn.cells(row) }.text().trim_end()
+  }
+
+  // The one file that was saved has those same rows.
+  names = io.list_names(".").filter(found => found != "art")
+  expect names.size == 1
+  saved = io.read_text("./{names[0]}")
+  for row, line in screen.lines()[1..23] {
+    expect line.trim_end() == (saved.lines().get(row) else "")
   }
 }
 

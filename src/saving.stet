@@ -27,7 +27,8 @@ pub fn Saver.save(edit self, drawn: Grid, source: Origin) -> Report {
 }
 
 fn Saver.write(edit self, name: Str, text: Str) -> Outcome {
-  path: Path = "./{name}"
+  // The ending is spelled out so that `stet check` can see that package.stet allows the path.
+  path: Path = "./{name.trim_suffix(".txt")}.txt"
   if io.stat_no_follow(path) is some(found) {
     check_replaceable(path)
 

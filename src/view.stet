@@ -7,6 +7,7 @@ import ./grid { Grid }
 import ./likeness { Percent }
 import ./painting
 import ./preview
+import ./saving { Report }
 
 // Tiles and lists mark the selection themselves, since the usual reverse video would swap a
 // preview's colors.
@@ -25,6 +26,11 @@ const rows_per_wheel_step = 3
 // This runs again after every key, so change the state only inside a handler, such as
 // `if ui.is_pressed(…)`.
 pub fn show(shown: Gallery, edit state: App) {
+  ui.intercept_keys(_ => {
+    state.forget_save()
+    false
+  })
+
   if edit state.places.last() is some(place) {
     match edit place {
       :picture(viewer) => picture_page(shown, edit viewer)
@@ -35,7 +41,7 @@ pub fn show(shown: Gallery, edit state: App) {
   }
 
   if not state.is_typing { shortcuts(shown, edit state) }
-  ui.key_help()
+  if state.last_save is some(report) { ui.label(save_message(report)) } else { ui.key_help() }
   if state.file_list is some(list) { files_dialog(shown, list, edit state) }
 }
 
@@ -43,6 +49,7 @@ fn shortcuts(shown: Gallery, edit state: App) {
   if state.current_page(shown) is some(page) {
     is_open = state.places.last() is some(:picture(_))
     if not is_open and ui.is_pressed(:enter, help: "open") { state.open(page) }
+    if is_open and ui.is_pressed(:char('s'), help: "save") { state.save(shown, page) }
     if ui.is_pressed(:char('r'), help: "reworkings") { state.list_reworkings(shown, page) }
     if ui.is_pressed(:char('f'), help: "files") {
       state.file_list = FileList { picture: page.picture }
@@ -51,6 +58,18 @@ fn shortcuts(shown: Gallery, edit state: App) {
 
   if not state.places.is_empty() and ui.is_pressed(:escape, help: "back") { state.go_back() }
   if ui.is_pressed(:char('q'), help: "quit") { ui.quit() }
+}
+
+// A reason comes before the name, so that a long name can't push it off the line.
+fn save_message(report: Report) -> Text {
+  name = report.name
+  match report.outcome {
+    :saved => "Saved {name}"
+    :unsynced => "Saved {name}, but the disk may not keep it"
+    :too_tall => "Not saved: the picture is more than {saving.max_rows.with_commas()} rows tall"
+    :gallery_file => "Not saved: it would replace a file in the gallery's folder ({name})"
+    :failed(reason) => "Not saved: {reason} ({name})"
+  }
 }
 
 // `label` follows the title, and is the last thing to be cut short.
@@ -195,7 +214,7 @@ fn copies_mark(picture: Picture) -> Text {
 fn picture_page(shown: Gallery, edit viewer: Viewer) {
   if viewer.page.origin.has_other_pages() {
     if ui.is_pressed(:char('n'), help: "next") { viewer.turn(shown, :next) }
-    if ui.is_pressed(:char('p'), help: "previous") { viewer.turn(shown, :previous) }
+    if ui.is_pressed(:char('p'), help: "prev") { viewer.turn(shown, :previous) }
   }
 
   picture = shown.pictures[viewer.page.picture]
