@@ -1,6 +1,7 @@
 // Types into the built program, PROGRAM, on a terminal of its own, and checks what it draws. Its
 // folder is as large as a real board's, and has some hostile files too.
 import exec
+import file_details
 import io
 import net
 import random
@@ -44,8 +45,9 @@ fn widest(bytes: [u8]) -> List<u8> {
 
 fn save(name: Str, bytes: [u8]) { io.save("art/{name}.ans", bytes, durable: false) }
 
-fn fill_folder() {
-  io.make_folders("art")
+fn fill_folder(elsewhere: Path) {
+  // The limits have to allow for a folder that's a link out of the one where pages are saved.
+  file_details.make_symlink(elsewhere, "art")
   for number in 0..screen_count { save("screen{number}", welcome_screen(number)) }
   save("spare", welcome_screen(1234))
   save("winter", concat([welcome_screen(1234), "\x1b[9;30H Merry Christmas "]))
@@ -75,6 +77,10 @@ fn fill_folder() {
       .join(""),
   )
 
+  // These have nearly the longest text that can be saved, and the longest name.
+  save("poster", widest(concat(["\x1b[161G", List.filled(93, u8(0xb0)), "\n"]).repeat(9998)))
+  save("z".repeat(251), "zebra")
+
   // These are left out.
   io.open_to_write("art/disk.img", durable: false).resize(100_000_000)
   for size in [1_000_001, 4_000_000] { save("feeds{size}", "\x1b[44m".pad_end(size, '\x0c')) }
@@ -83,8 +89,19 @@ fn fill_folder() {
   }
 }
 
-fn main() {
-  fill_folder()
+fn check_saved_pages() {
+  expected: List<(Text, Text)> = [
+    ("poster.txt", "{" ".repeat(160)}{"░".repeat(93)}\n".repeat(9998)),
+    ("{"z".repeat(251)}.txt", "zebra\n"),
+  ]
+
+  names = io.list_names(".").filter(name => name.ends_with(".txt"))
+  if names.map(name => (copy name, io.read_text("./{name}"))) != expected {
+    panic("the saved pages are wrong: {names}")
+  }
+}
+
+fn visit() {
   program = settings.program("PROGRAM") else panic("PROGRAM isn't set")
   options = exec.Start {
     input: :terminal,
@@ -97,9 +114,10 @@ fn main() {
   :started(child) = exec.start("{program} art", options) else panic("it didn't start")
   terminal = Exec.stream(child, :input) else panic("it has no terminal")
   var screen = tui.Pane.new(80, 24, 0)
-  wait_for(terminal, edit screen, "5,033 pictures in 5,016 files, 15 left out", limit: 60s)
+  wait_for(terminal, edit screen, "5,035 pictures in 5,018 files, 15 left out", limit: 60s)
   steps = [
     ("/bedrock\r\r\x1b[F", "row 1965853376 of 1965853397"),
+    ("s", "Not saved: the picture is more than 10,000 rows tall"),
     ("\x1b", "1 match in"),
     ("/\x15feeds\r", "clears.ans +1"),  // Both are a blue screen.
     ("/\x15node1234x\r", "2 matches in"),
@@ -120,6 +138,10 @@ fn main() {
     ("\x1b", "1 match in"),
     ("/\x15film.ans\r\r", "film.ans, last of 400,000 pages"),
     ("\x1b", "film.ans last"),
+    ("/\x15poster.ans\r\rs", "Saved poster.txt"),
+    ("\x1b", "1 match in"),
+    ("/\x15zzzz.ans\r\rs", "Saved zzzz"),
+    ("\x1b", "1 match in"),
     ("/\x15leaf2x\r\r", "book.ans, page 2 of 20"),
     ("nnnnnnnnnnnnnnnnnnnn\x1b[F", "leaf20x"),
     ("pr", "Reworkings of book.ans, page 19 of 20"),
@@ -135,4 +157,12 @@ fn main() {
   // Read to the end, since it can't end while the terminal's buffer is full.
   while tasks.limit_waits(10s, () => terminal.next()) is not none {}
   if not exec.wait_for_end(child) is :exited(0) { panic("it didn't end cleanly") }
+}
+
+fn main() {
+  io.with_temp_folder(elsewhere => {
+    fill_folder(elsewhere)
+    visit()
+    check_saved_pages()
+  })
 }
