@@ -84,6 +84,11 @@ pub fn App.list_reworkings(edit self, shown: Gallery, original: Page) {
 }
 
 pub fn App.save(edit self, shown: Gallery, page: Page) {
+  // The visitor is given the report on this page's own grid.
+  claim any Saver.save(_, drawn, source) returned report {
+    drawn == shown.pictures[page.picture].grid and source == page.origin and @last_save == report
+  }
+
   @last_save = @saver.save(shown.pictures[page.picture].grid, page.origin)
 }
 

@@ -20,6 +20,21 @@ pub type Saver { screens: Path, saved: Map<Text, io.Stat> = Map() }
 pub fn Saver.new(screens: Path) -> Saver { Saver { screens } }
 
 pub fn Saver.save(edit self, drawn: Grid, source: Origin) -> Report {
+  // A page is reported as saved only if its own text was written, under the name that's reported.
+  claim if result.outcome is :saved | :unsynced {
+    any Saver.write(_, name, text) returned outcome {
+      name == result.name and text == plain_text.of(drawn) and outcome == result.outcome
+    }
+  }
+
+  // This spells out README.md's limit, so that a change to the code's shows.
+  claim (result.outcome is :too_tall) == (drawn.height() > 10_000)
+
+  // If it isn't saved, no file was replaced.
+  claim if result.outcome is not :saved | :unsynced { io.rename never returned _ }
+
+  claim never uses files except [Saver.write]
+
   name = plain_text.name(source)
   if drawn.height() > max_rows { return Report { name, outcome: :too_tall } }
   outcome = @write(name, plain_text.of(drawn)) catch e { :failed(e.reason) }
@@ -27,6 +42,23 @@ pub fn Saver.save(edit self, drawn: Grid, source: Origin) -> Report {
 }
 
 fn Saver.write(edit self, name: Str, text: Str) -> Outcome {
+  claim if succeeds and result is :saved | :unsynced {
+    any put_in_place(_, written) returned _ { written == text }
+  }
+
+  // A file in the gallery's folder is replaced only if it's as this visit saved it.
+  claim before io.rename(_, to, _) {
+    io.stat_no_follow(to) returned none
+      or io.is_within(to, old @screens) returned false
+      or any io.stat_no_follow(looked) returned found {
+        looked == to and found == old @saved.get(name)
+      }
+  }
+
+  // Nothing else changes a file that was there. Staging only makes a new one.
+  claim never uses files except [files.read, io.stage, io.rename, io.remove, io.sync_parent]
+  claim before io.remove(removed, _) { io.stage(at: removed) returned _ }
+
   // The ending is spelled out so that `stet check` can see that package.stet allows the path.
   path: Path = "./{name.trim_suffix(".txt")}.txt"
   if io.stat_no_follow(path) is some(found) {
@@ -55,6 +87,15 @@ fn check_replaceable(path: Path) {
 // If this fails, the file is as it was. `io.save` can fail after it has replaced the file, and
 // gives a long name a draft that package.stet's `*.txt` doesn't allow.
 fn put_in_place(path: Path, text: Str) -> io.Stat {
+  // The file is only ever replaced by one that has the whole text, and has been synced.
+  claim before io.rename(from, to, _) {
+    to == path and any io.stage(_, staged, at, durable) returned _ {
+      staged == text.bytes and at == from and durable
+    }
+  }
+
+  claim succeeds == (io.rename returned _)
+
   draft: Path = "./.saving-{Random.below(1 << 62)}.txt"
   io.stage(path, text, at: draft)
   {
