@@ -57,3 +57,58 @@ I saw each of these. They follow from the rules, or from gaps that README.md or 
 - An owl that was moved, recolored or given pages of new words. Each was listed as a reworking.
 - 5,000 screens and one of 790 KB, all with one logo. They opened in 0.6 s, and `r` on the large one
   took 5.5 s, which is within what README.md says.
+
+## 2027-01-07, a second look, of 5db6132
+The review above was mostly about saving, so I looked at reworkings, the keys, the terminal and old
+files' oddities, all in the built program. I found one slight bug. The code hasn't changed, so the
+three above are still open. Files are written out as above.
+
+### Bug
+1. **After the terminal grows, the title gives the wrong row or column.**
+   - Input: long.ans has "line 1" to "line 100". At 80 columns by 24 rows, press Enter and End, and
+     then make the terminal 50 rows tall.
+   - Right: "row 53 of 100", since the title gives the first row in view, and that's now line 53.
+   - Seen: "row 79 of 100", until the next key or resize. Columns do the same: scroll a picture of
+     79 columns to its right edge at 60, and widen the terminal to 80. All of it is in view, under
+     "column 20 of 79".
+
+### For the owner to decide
+I saw each of these. They follow from the rules, or from gaps that README.md or NOTES.md names.
+- **Should a plain box or a colored screen be enough to make short screens reworkings?** "Welcome to
+  the Owl BBS" and "Access denied", each centered in the same box of 42 by 3, are "52% alike".
+  `ESC[44m ESC[2J Goodbye!` and `ESC[41m ESC[2J Access denied` are 38% alike, and a short message
+  on blue lists an empty magenta screen at 66%. They have a third in common, which you said is
+  enough. But you also said that a box or a ruled line isn't, and README.md says that's tested.
+- **Is a plain table artwork?** Two screens with no word in common are reworkings, "<1% alike", if
+  each has a ruled table of 7 by 5 cells that are 6 columns wide, as a calendar does.
+- **Should a logo of letters or signs count?** One drawn in `/ \ _ |` isn't found with eight new
+  lines under it. Nor is your NIGHT OWL logo drawn in `#`, with four.
+- **Should the same words, laid out again, be a reworking?** Ten lines of text show "0 found" for a
+  copy that's centered line by line, double-spaced or put in capitals. So do ten full rows of 80
+  columns, for a copy that only adds CR LF after each.
+- **Should the gallery read its own saves back as they were?** Those ten full rows, saved with `s`
+  and put among the screens, come out double-spaced, and don't list their original.
+- **Should a save be able to replace a screen that's just outside the folder on show?** Start in
+  screens/, browse only 1994/, and save 1994/rules.ans. The original screens/rules.txt is replaced.
+- **Should a UTF-8 screen keep characters that a PC lacks?** `•`, `←`, `—`, curly quotes and `╭` are
+  shown and saved as `?`. So "╔═╗ Привет" and "╔═╗ Прощай" are grouped as one picture.
+- **Should a SAUCE record count if padding follows it?** XMODEM pads an upload with Ctrl-Z. A screen
+  of 132 columns then wraps at 80, with no warning. A CR LF after the record does the same.
+- **Where does a tune end?** No rule says. One that spans two lines, as in
+  `ESC[MFT120 O3 CR LF L8 CDE ♫`, is drawn as text. And `ESC[M Welcome to the jukebox ♫`, where the
+  code means "delete a line", loses its words.
+- **Should hidden subfolders be mentioned?** 1994/.old/c.ans isn't shown, counted or reported.
+
+### What else I tried, and found right
+- 200 copies of your logo, in █ or ▓, moved, recolored by cell, row or letter, and put on colored
+  or shaded screens among scattered words. Each was listed as a reworking.
+- Saving the samples' pages and showing the saves. Each listed its original, at 92% or more.
+- Filters with accents, ß, Greek letters, odd spaces, a pasted escape code and 100 characters.
+- Reworkings of reworkings and back, clicks, the wheel, and long lists of files.
+  After each of 12 runs of 120 random keys, clicks and resizes, Esc led home and `q` quit cleanly.
+- Names such as CON, `C:\BBS\HI.ANS`, `*.ans` and a.txt.ans, a path of 6,000 bytes, and 50,000
+  copies of one screen.
+- Ctrl-Z and `fg`, closing the terminal, input or output that isn't a terminal, and NO_COLOR.
+- A save beyond the shell's limit on file size. It said "Not saved:" and left nothing behind.
+- Seven files of nearly 1,000,000 bytes of clears, erases or color codes, at 255 columns. The
+  slowest opened in 2.6 s, which is within what README.md says.
