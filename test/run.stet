@@ -1,24 +1,12 @@
 // Types into the built program, PROGRAM, on a terminal of its own, and checks what it draws. Its
 // folder is as large as a real board's, and has some hostile files too.
-import exec
 import file_details
 import io
-import net
 import random
-import settings
-import tasks
-import extra/tui
+import ./visitor { Visitor }
 
 const screen_count = 5000
 const blocks: [u8; 7] = [0x20, 0xb0, 0xb1, 0xb2, 0xdb, 0xdc, 0xdf]
-
-// Plays the program's output on `screen`, which is a terminal emulator, until that shows `text`.
-fn wait_for(terminal: net.Conn, edit screen: tui.Pane, text: Str, limit: Duration) {
-  while not screen.frame(0).text().contains(text) {
-    output = tasks.limit_waits(limit, () => terminal.next()) catch _ { none }
-    _ = screen.push(output else panic("it didn't show {text}, but {screen.frame(0).text()}"))
-  }
-}
 
 // Returns a screenful of colored blocks, with a line of text below it.
 fn welcome_screen(number: Int) -> List<u8> {
@@ -102,19 +90,8 @@ fn check_saved_pages() {
 }
 
 fn visit() {
-  program = settings.program("PROGRAM") else panic("PROGRAM isn't set")
-  options = exec.Start {
-    input: :terminal,
-    output: :terminal,
-    rows: 24,
-    columns: 80,
-    input_permit: exec.any_input(),
-  }
-
-  :started(child) = exec.start("{program} art", options) else panic("it didn't start")
-  terminal = Exec.stream(child, :input) else panic("it has no terminal")
-  var screen = tui.Pane.new(80, 24, 0)
-  wait_for(terminal, edit screen, "5,035 pictures in 5,018 files, 15 left out", limit: 60s)
+  var guest = Visitor("art", from: ".")
+  guest.press("", "5,035 pictures in 5,018 files, 15 left out", limit: 60s)
   steps = [
     ("/bedrock\r\r\x1b[F", "row 1965853376 of 1965853397"),
     ("s", "Not saved: the picture is more than 10,000 rows tall"),
@@ -147,16 +124,8 @@ fn visit() {
     ("pr", "Reworkings of book.ans, page 19 of 20"),
   ]
 
-  for (keys, expected) in steps {
-    terminal.add(keys.bytes)
-    wait_for(terminal, edit screen, expected, limit: 10s)
-  }
-
-  terminal.add("q".bytes)
-
-  // Read to the end, since it can't end while the terminal's buffer is full.
-  while tasks.limit_waits(10s, () => terminal.next()) is not none {}
-  if not exec.wait_for_end(child) is :exited(0) { panic("it didn't end cleanly") }
+  for (keys, expected) in steps { guest.press(keys, expected) }
+  guest.quit()
 }
 
 fn main() {
