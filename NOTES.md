@@ -1,9 +1,7 @@
 # Notes
 
 ## Open questions
-1. If you start the gallery inside the folder of screens, may a save replace a file there? That file
-   could be an original, as when rules.txt saves as rules.txt, so rule 8 wins and the page isn't
-   saved. Nor is it if the file is an earlier visit's save, which can't be told from an original.
+None.
 
 ## Rules that must always hold
 1. Nothing in a file, or in its name, can give orders to my terminal.
@@ -85,6 +83,10 @@ Saving
   permissions it keeps. It doesn't replace a folder, a link, a device or a write-protected file.
 - Within the folder of screens, a save can add a file, which is a screen at the next start. There it
   replaces only a file that this visit saved, and that hasn't changed since.
+- If I started within that folder, that holds for the whole visit, whatever is renamed, moved or
+  pointed elsewhere. If my starting folder is moved in later, it holds only while the path that I
+  gave still leads to the screens. Other saves work after any such change.
+- If the gallery can't tell where I started, it still opens, but replaces only its own saves.
 - "Saved" or "Not saved:" stays until the next key, which also does its usual job. The mouse and a
   resize leave it there.
 - If the disk fails just after the file is in place, the line is "Saved a.txt, but the disk may not

@@ -61,8 +61,9 @@ fn open_gallery(path: Path) -> Gallery {
 
 fn main() -> u8 {
   options = cli.read<Options>("gallery") catch e { return cli.report(e) }
+  saver = Saver(options.folder.path())  // This comes first, since the folder can move as it's read.
   shown = open_gallery(options.folder.path()) catch e { return io.report(1, "gallery: {e}") }
-  ending = run_on_screen(shown, Saver(options.folder.path())) catch e {
+  ending = run_on_screen(shown, saver) catch e {
     return io.report(1, "gallery: can't use the terminal: {e}")
   }
 

@@ -14,10 +14,28 @@ pub type Outcome = saved | unsynced | too_tall | gallery_file | failed(FsError)
 
 pub data Report { name: Text, outcome: Outcome }
 
-// `screens` is the gallery's folder. `saved` has the files that this visit wrote, as it left them.
-pub type Saver { screens: Path, saved: Map<Text, io.Stat> = Map() }
+// The gallery's folder. `path` led to it at the start, and may lead anywhere by now.
+data Screens { path: Path, identity: io.Stat }
 
-pub fn Saver.new(screens: Path) -> Saver { Saver { screens } }
+// Whether the visit began in the gallery's folder. It's settled once, since folders can move.
+type Start = within | outside(Screens) | unknown(FsError)
+
+// `saved` has the files that this visit wrote, as it left them.
+pub type Saver { start: Start, saved: Map<Text, io.Stat> = Map() }
+  claim every method { identical(@start, old @start) }
+
+pub fn Saver.new(screens: Path) -> Saver {
+  claim if result.start is :outside(_) { io.is_within(_, screens) returned false }
+
+  Saver { start: find_start(screens) catch e { :unknown(e.reason) } }
+}
+
+fn find_start(screens: Path) -> Start {
+  // package.stet doesn't allow a look at ".", so an unused name in it stands in.
+  if io.is_within(draft_path(), screens) { return :within }
+  identity = io.stat(screens) else fail io.error(screens, :missing)
+  :outside(Screens { path: screens, identity })
+}
 
 pub fn Saver.save(edit self, drawn: Grid, source: Origin) -> Report {
   // A page is reported as saved only if its own text was written, under the name that's reported.
@@ -46,10 +64,11 @@ fn Saver.write(edit self, name: Str, text: Str) -> Outcome {
     any put_in_place(_, written) returned _ { written == text }
   }
 
-  // A file in the gallery's folder is replaced only if it's as this visit saved it.
+  // Unless the visit began outside the gallery's folder, it replaces only a file that's as it saved
+  // it.
   claim before io.rename(_, to, _) {
     io.stat_no_follow(to) returned none
-      or io.is_within(to, old @screens) returned false
+      or (old @start is :outside(_) and Screens.has(_, to) returned false)
       or any io.stat_no_follow(looked) returned found {
         looked == to and found == old @saved.get(name)
       }
@@ -65,12 +84,25 @@ fn Saver.write(edit self, name: Str, text: Str) -> Outcome {
     check_replaceable(path)
 
     // The gallery may have been started among its own screens, some of which end in .txt.
-    if @saved.get(name) != found and io.is_within(path, @screens) { return :gallery_file }
+    if @saved.get(name) != found {
+      match @start {
+        :within => return :gallery_file
+        :outside(screens) => if screens.has(path) { return :gallery_file }
+        :unknown(reason) => return :failed(reason)
+      }
+    }
   }
 
   @saved[name] = put_in_place(path, text)
   io.sync_parent(path) catch _ { return :unsynced }
   :saved
+}
+
+// The starting folder can be moved in among the screens. That only shows while their own path
+// still leads to them.
+fn Screens.has(self, file: Path) -> Bool {
+  found = io.stat(@path) catch io.Error { reason: :denied | :not_folder | :invalid, .. } { none }
+  found is some(folder) and folder.is_same_file(@identity) and io.is_within(file, @path)
 }
 
 // A rename would replace a link or a write-protected file without complaint.
@@ -84,6 +116,8 @@ fn check_replaceable(path: Path) {
   }
 }
 
+fn draft_path() -> Path { "./.saving-{Random.below(1 << 62)}.txt" }
+
 // If this fails, the file is as it was. `io.save` can fail after it has replaced the file, and
 // gives a long name a draft that package.stet's `*.txt` doesn't allow.
 fn put_in_place(path: Path, text: Str) -> io.Stat {
@@ -96,7 +130,7 @@ fn put_in_place(path: Path, text: Str) -> io.Stat {
 
   claim succeeds == (io.rename returned _)
 
-  draft: Path = "./.saving-{Random.below(1 << 62)}.txt"
+  draft = draft_path()
   io.stage(path, text, at: draft)
   {
     written = io.stat(draft) else fail io.error(draft, :missing)

@@ -15,26 +15,26 @@ fn names_here() -> Text { io.list_names(".").join(" ") }
 
 test "a save replaces a file of its name, and leaves no other" {
   Fs.write_file("hello.txt", "A longer text from an earlier visit\n")
-  var saver = Saver("art")
+  var saver = Saver("/tmp")
   expect saver.save_file("1994/hello.ans", "Bye") == :saved
   expect io.read_text("hello.txt") == "Bye\n" and names_here() == "hello.txt"
 }
 
 test "what was saved outlasts a power cut" {
-  var saver = Saver("art")
+  var saver = Saver("/tmp")
   expect saver.save_file("a.ans", "Owl") == :saved
   Disk.restart(each(0..10))
   expect io.read_text("a.txt") == "Owl\n"
 }
 
 test "10,000 rows are saved" {
-  var saver = Saver("art")
+  var saver = Saver("/tmp")
   expect saver.save_file("tall.ans", "\x1b[10000;1Hx") == :saved
   expect io.read_text("tall.txt") == "{"\n".repeat(9999)}x\n"
 }
 
 test "more aren't, even if the last has only a colored space" {
-  var saver = Saver("art")
+  var saver = Saver("/tmp")
   source = each("\x1b[10001;1Hx", "x\x1b[10001;1H\x1b[44m ", "{"\x1b[65535B".repeat(40_000)}x")
   expect saver.save_file("tall.ans", source) == :too_tall and names_here() == ""
 }
@@ -56,6 +56,14 @@ test "but one that this visit saved there is, until someone changes it" {
   expect io.read_text("a.txt") == "second\nby Ann\n"
 }
 
+test "a visit that can't tell where it began replaces only its own saves" {
+  Fs.write_file("a.txt", "old")
+  Fs.failing_calls = [0]
+  var saver = Saver("/tmp")
+  expect saver.save_file("a.ans", "Owl") == :failed(:other) and io.read_text("a.txt") == "old"
+  expect saver.save_file("b.ans", "Owl") == :saved and saver.save_file("b.ans", "Fox") == :saved
+}
+
 test "a link doesn't lead a save to a screen" {
   Fs.write_file("art/a.ans", "Owl")
   file_details.make_symlink("art/a.ans", "soft.txt")
@@ -68,14 +76,14 @@ test "a link doesn't lead a save to a screen" {
 
 test "a write-protected file is left alone" {
   io.Folder.open_to_edit(".").save("a.txt", "old", mode: 0o444)
-  var saver = Saver("art")
+  var saver = Saver("/tmp")
   expect saver.save_file("a.ans", "Owl") == :failed(:denied) and io.read_text("a.txt") == "old"
 }
 
 test "a full disk leaves the old file, and no part of the new one" {
   Fs.write_file("a.txt", "old")
   Fs.free_bytes = each(0, 5)
-  var saver = Saver("art")
+  var saver = Saver("/tmp")
   expect saver.save_file("a.ans", "Welcome aboard") == :failed(:full)
   expect io.read_text("a.txt") == "old" and names_here() == "a.txt"
 }
@@ -86,7 +94,7 @@ test "whichever call fails, the report is true, and the gallery's own file is ke
   before = copy Fs.files
   sound_calls = each(0..=60)
   Fs.failing_calls = [sound_calls]
-  var saver = if is_among_screens { Saver(".") } else { Saver("art") }
+  var saver = if is_among_screens { Saver(".") } else { Saver("/tmp") }
   if saver.save_file("a.ans", "Welcome aboard") is :saved | :unsynced {
     expect not (had_file and is_among_screens)
     expect Fs.files.size == 1 and Fs.files.get("a.txt") == "Welcome aboard\n".bytes
@@ -100,14 +108,14 @@ test "whichever call fails, the report is true, and the gallery's own file is ke
 
 test "a disk that fails once the file is in place isn't taken for a sound one" {
   Fs.syncs_before_failure = 2
-  var saver = Saver("art")
+  var saver = Saver("/tmp")
   expect saver.save_file("a.ans", "Owl") == :unsynced and io.read_text("a.txt") == "Owl\n"
 }
 
 test "two galleries that save one name at once leave one whole text" {
   texts: List<Text> = ["Welcome aboard", "Bye"]
   outcomes = simulate(() => tasks.map(texts, text => {
-    var saver = Saver("art")
+    var saver = Saver("/tmp")
     saver.save_file("a.ans", text)
   }))
 

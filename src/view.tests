@@ -29,7 +29,7 @@ fn Visit.of_bytes(files: [(Text, List<u8>)]) -> Visit {
   drawn = files.map(((name, source)) => DrawnFile { name, pages: screen_file.draw(source) })
 
   shown = Gallery.new(drawn, :true_color)
-  state = App.new(shown, saving.Saver("art"))
+  state = App.new(shown, saving.Saver("/tmp"))
   Visit { state, shown, session: ui.Session.new((80, 24), theme) }
 }
 

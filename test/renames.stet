@@ -7,7 +7,7 @@ import ./visitor { Visitor }
 
 const original = "\x1b[1;31mRules"
 
-// Opens the first picture, which is a rules.txt in the folder that the gallery starts from.
+// Puts an original in the folder that the gallery starts from, and opens a picture of that name.
 fn open_original(screens: Path, from: Path) -> Visitor {
   io.make_folders(from)
   io.save("{from}/rules.txt", original)
@@ -31,6 +31,11 @@ fn check_renamed_and_moved() {
   moved = open_original("screens", from: "screens/1994")
   io.rename("screens/1994", "1994")
   check_refused(moved, "1994/rules.txt")
+
+  io.save("screens/rules.txt", "Other rules")
+  moved_in = open_original("screens", from: "1995")
+  io.rename("1995", "screens/1995")
+  check_refused(moved_in, "screens/1995/rules.txt")
 }
 
 // Makes some of these changes around top/screens, which is the folder of screens.
