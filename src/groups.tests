@@ -24,6 +24,11 @@ test "one character, color or position makes another picture" {
   expect grouped(sources) == ["0 7", "1", "2", "3", "4", "5", "6"]
 }
 
+test "a black block differs from a space, unless it's on black" {
+  blocks = ["Owl", "Owl\x1b[30m██", "Owl\x1b[30;47m██", "Owl\x1b[30;44m██", "Owl\x1b[30;47m  "]
+  expect grouped(blocks) == ["0 1", "2 3", "4"]
+}
+
 test "files that draw nothing are one blank picture" {
   expect grouped(["", "\x1b[2J", "gone\x1b[2K"]) == ["0 1 2"]
 }

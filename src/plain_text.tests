@@ -14,6 +14,18 @@ test "what can't be seen isn't there, and a colored space is a space" {
   expect text_of("a\x1b[34;44mb\x1b[30m█\x1b[0mc\n\x1b[41m\x1b[K\nd") == "a  c\n\nd\n"
 }
 
+test "black lettering keeps its blocks, on a color or in reverse video" {
+  text = text_of(screens.file([" █▀▀█ "], each("\x1b[30;47m", "\x1b[7m")))
+  expect text == " █▀▀█\n" and text.size == 14
+  expect text_of(screens.file(["█  █", "████", "█  █"], "\x1b[30;47m\x1b[2J"))
+    == "█  █\n████\n█  █\n"
+}
+
+test "a concealed block is nothing, but one that only blends into a color is kept" {
+  expect text_of(screens.file(["█▀▀█"], each("\x1b[8;47m", "\x1b[8;30;47m"))) == ""
+  expect text_of(screens.file(["█▀▀█"], "\x1b[34;44m\x1b[2J")) == "█  █\n"
+}
+
 test "the PC's other blanks are spaces too" {
   expect text_of(['a', 0xff, 'b', 0xff, '\n', 0xff]) == "a b\n"
 }

@@ -48,6 +48,11 @@ test "what can't be seen isn't found" {
   expect not finds("secret", source)
 }
 
+test "a black block is found, unless it's on black" {
+  expect finds("█", screens.file(["█  █", "████", "█  █"], "\x1b[30;47m\x1b[2J"))
+  expect not finds("█", screens.file(["█"], "\x1b[30m"))
+}
+
 test "a word is found whatever order its letters were drawn in" (ranks: [u8; 7], row: u8) {
   word = "welcome"
   order = List.filled_by(7, at => at).sorted_by(at => ranks[at])
