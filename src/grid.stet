@@ -27,6 +27,7 @@ pub fn Cell.new(code: u8, color: Color, background: Color) -> Cell {
   claim if color == background { result.code is cp437.space | cp437.full_block }
 
   // Whatever can be seen is kept.
+  claim if color != background and not cp437.is_blank(code) { result.code == code }
   claim if color != background and not cp437.is_blank(code) and code != cp437.full_block {
     result.code == code and result.color == color and result.background == background
   }

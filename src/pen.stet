@@ -62,8 +62,8 @@ fn brightened(color: Color, is_bright: Bool) -> Color {
 pub fn Pen.cell(self, code: u8) -> Cell {
   claim if @is_concealed { result.code == cp437.space }
 
-  // A letter in one color on another is kept, however bright either is.
-  claim if not @is_concealed and @color % 8 != @background % 8 and code is '!'..='~' {
+  // Any character in one color on another is kept, however bright either is.
+  claim if not @is_concealed and @color % 8 != @background % 8 and not cp437.is_blank(code) {
     result.code == code
   }
 

@@ -1,4 +1,6 @@
 import random
+import ./cp437
+import ./escapes
 import ./screens
 
 fn text_of(source: [u8]) -> Text { of(screens.picture_of(source)) }
@@ -51,6 +53,23 @@ test "the text is what's left in view, in whatever order it was drawn" (seed: u6
   var lines = seen.map(row => "{row.map(char => "{char}").join("").trim_end()}\n")
   while lines.last() == "\n" { _ = lines.pop() }
   expect text_of(screens.painted(strokes)) == lines.join("")
+}
+
+// The bright colors' codes are 60 higher.
+fn color_code(first_code: Int, color: Int) -> Int { first_code + color % 8 + 60 * (color / 8) }
+
+test "every character is saved in any color on any other, and hidden writing isn't" {
+  (color, background) = (each(0..16), each(0..16))
+  codes = List.filled_by(256, at => u8(at)).filter(code => escapes.is_drawn(code) and code != 0x1a)
+  for effect in ["0", "7", "8", "7;8"] {
+    expected = codes.map(code => {
+      is_kept = color != background or (code == cp437.full_block and color != 0)
+      if is_kept and not effect.has('8') { "{cp437.glyph(code)}" } else { " " }
+    })
+
+    colors = "\x1b[{effect};{color_code(30, color)};{color_code(40, background)}m"
+    expect text_of(concat([colors, codes, "\x1b[0m.", screens.widest])) == "{expected.join("")}.\n"
+  }
 }
 
 test "the name has no subfolders, and .txt from its last dot on" {
