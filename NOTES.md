@@ -20,8 +20,8 @@ None.
    that has color.
 10. From any page, `n` and `p` reach every shown page of that file, in order, and never another
     file's.
-11. The saved text has just the characters that I can see on that page, each in its own row and
-    column.
+11. Every character that I can see on a page is in its saved text, in its own row and column, and
+    hidden writing isn't.
 12. I'm told "Saved" only if the whole text is in the file.
 
 ## Other rules
@@ -49,6 +49,9 @@ Drawing
 - Rows are counted from the top of the whole picture. A number in a code counts as 65,535 at most,
   and the cursor stops at row 2,147,483,648.
 - Erasing leaves the current background. Erasing the screen paints only its first 25 rows with it.
+- A black █ that's drawn on any other background is a character, so it's saved, found and told from
+  a space. One on black is nothing, and so is any that's concealed. A █ of another color is kept
+  even where it blends in.
 - Nothing blinks. Blinking is a bright background if the file asks for iCE colors, and is otherwise
   ignored. Codes for 256 or more colors are skipped.
 
@@ -102,7 +105,7 @@ Comparing and showing
   in parts that moved together. A part needs 16 patches, which a word of three letters has, or else
   all of the smaller screen's.
 - So "Closed" isn't listed for "Closed for repairs". Nor is a logo of fewer than 24 corners that's
-  recolored black, unless it keeps its words.
+  redrawn as black gaps, unless it keeps its words.
 - Colors and position are ignored, so a recolored copy is "100% alike". But in an area of only █ or
   only spaces, the colors make the shapes. So a copy that has new stripes in a slab, or is put on a
   colored screen, shows less: about 98% for a page of text, and 53% for one letter.
@@ -110,9 +113,9 @@ Comparing and showing
   its artwork can have any figure, down to "<1% alike".
 - Reworkings come from the whole gallery, whatever the filter.
 - Artwork is the characters from ░ to ▀ (0xB0 to 0xDF), and not letters, ■ or colored spaces.
-- A black █ looks like a blank. So a black gap counts as █ in artwork if it has a colored background
-  on both sides, or runs from the left edge to one. It adds nothing to the "% alike". Where just
-  part of a logo turns black, the other parts lose their corners near it.
+- A black gap counts as a black █ in artwork if it has a colored background on both sides, or runs
+  from the left edge to one. Unlike a █, it adds nothing to the "% alike". Where just part of a logo
+  turns black, in either way, the other parts lose their corners near it.
 - A corner is a character where a stroke ends or turns. A loose speck or dash has none, and nor does
   the end of a row of eight ─ or ═. Inside an area of one character, the colors make the corners.
 - A corner is still in place if it has moved with the others, and its character is laid out as

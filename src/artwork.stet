@@ -71,9 +71,9 @@ fn padded(cells: [Cell], width: Size) -> List<Cell> {
   row
 }
 
-// A grid keeps a black block as a blank, but it shows as a hole in a colored background. So the
-// blanks count as blocks if there's such a background on their right, and on their left unless
-// that's the edge. Other blocks hide the background, so they decide nothing.
+// Black lettering can also be drawn as holes in a colored background, which a grid keeps as blanks.
+// So blanks count as blocks if there's such a background on their right, and on their left unless
+// that's the edge. Blocks hide the background, so they decide nothing.
 fn restore_black_blocks(edit row: [Cell]) {
   var hole_start: Size? = 0
   for column in 0..row.size {

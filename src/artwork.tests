@@ -73,6 +73,8 @@ test "a logo in many colors is known in one" {
 
 test "black blocks have the corners of any others, where a background shows them" {
   expect artwork_of(["\x1b[30;46m\x1b[2J"] + logo) == artwork_of([""] + logo)
+  holes = logo.map(row => row.replace("█", "\x1b[40m█\x1b[46m"))
+  expect artwork_of(["\x1b[30;46m\x1b[2J"] + holes) == artwork_of([""] + logo)
   expect artwork_of(["\x1b[30m"] + logo).corners.size == 0
 }
 

@@ -17,7 +17,7 @@ pub type Cell { pub readonly code: u8, pub readonly color: Color, pub readonly b
 
 pub const blank = Cell { code: cp437.space, color: black, background: black }
 
-// This looks just like a blank, so `Cell.new` never makes one.
+// This is painted just like a blank, but it's a character.
 pub const black_block = Cell { code: cp437.full_block, color: black, background: black }
 
 // Drops what can't be seen: a space's own color, the background behind a full block, and a
@@ -29,15 +29,22 @@ pub fn Cell.new(code: u8, color: Color, background: Color) -> Cell {
   // Whatever can be seen is kept.
   claim if color != background and not cp437.is_blank(code) { result.code == code }
   claim if color != background and not cp437.is_blank(code) and code != cp437.full_block {
-    result.code == code and result.color == color and result.background == background
+    result.color == color and result.background == background
   }
 
   // So is the one color that fills a block or a space.
   claim result.background == if code == cp437.full_block { color } else { background }
+
+  // A block is kept even where it blends in, unless it's black on black.
   claim if code == cp437.full_block and color != black { result.code == code }
+  claim if color == black and background == black { result == blank }
 
   if code == cp437.full_block {
-    if color == black { blank } else { Cell { code, color, background: color } }
+    if color == black and background == black {
+      blank
+    } else {
+      Cell { code, color, background: color }
+    }
   } else if cp437.is_blank(code) or color == background {
     Cell { code: cp437.space, color: background, background }
   } else {

@@ -14,7 +14,8 @@ test "a color that can't be seen makes no difference" {
   expect Cell.new(' ', red, blue) == Cell.new(0xff, gray, blue)
   expect Cell.new('x', blue, blue) == Cell.new(' ', red, blue)
   expect Cell.new(cp437.full_block, red, blue) == Cell.new(cp437.full_block, red, black)
-  expect Cell.new(cp437.full_block, black, blue) == blank
+  expect Cell.new(cp437.full_block, black, blue) == Cell.new(cp437.full_block, black, red)
+  expect Cell.new(cp437.full_block, black, black) == blank
 }
 
 test "a color that can be seen does" {

@@ -13,7 +13,7 @@ test "each character is in its own row and column, in UTF-8 and with no colors" 
 
 test "what can't be seen isn't there, and a colored space is a space" {
   expect text_of("secret\r\x1b[KHi\x1b[8mxx\x1b[0myou\x1b[44m\x1b[K\r\n\x1b[K") == "Hi  you\n"
-  expect text_of("a\x1b[34;44mb\x1b[30m█\x1b[0mc\n\x1b[41m\x1b[K\nd") == "a  c\n\nd\n"
+  expect text_of("a\x1b[34;44mb\x1b[30m█\x1b[0mc\n\x1b[41m\x1b[K\nd") == "a █c\n\nd\n"
 }
 
 test "black lettering keeps its blocks, on a color or in reverse video" {

@@ -273,8 +273,8 @@ test "a logo with new words is a reworking when it's recolored and moved too" {
 }
 
 test "a logo is a reworking when it's recolored black on a colored screen" {
-  black_on_cyan = "\x1b[30;46m\x1b[2J"
-  b = screens.file(each(logo, under_logo(new_text)), black_on_cyan)
+  black_on_color = each("\x1b[30;46m\x1b[2J", "\x1b[30;47m\x1b[2J")
+  b = screens.file(each(logo, under_logo(new_text)), black_on_color)
   expect list_each_other(screens.file(under_logo(old_text)), b) == (true, true)
 }
 
