@@ -16,6 +16,17 @@ test "text lands where the cursor is" {
   expect rows_of("bad\rd\tx\x08y") == ["dad     y"]
 }
 
+test "a stray code takes only its own line, even if a later one has a bell" {
+  start = "Welcome\x1b{each("P", "]", "X", "^", "_")}xq"
+  source = "{start}\r\nHouse rules\r\nBe kind\r\nPage the sysop\x07\r\nGoodbye"
+  expect rows_of(source) == ["Welcome", "House rules", "Be kind", "Page the sysop", "Goodbye"]
+  expect draw(source) == draw(source.replace("\x07", ""))
+}
+
+test "a whole code takes all of its lines" {
+  expect rows_of(each("\x1b]0;title\x07Hi", "\x1bPq#0\r\n~~\x1b\\Hi")) == ["Hi"]
+}
+
 test "the cursor stops at the edges" {
   expect rows_of("\x1b[9A\x1b[9Da\x1b[99Cb", columns: 4) == ["a  b"]
 }

@@ -48,6 +48,11 @@ test "what can't be seen isn't found" {
   expect not finds("secret", source)
 }
 
+test "the lines after a stray code are found, and the rest of its own line isn't" {
+  source = "Welcome\x1bPxq\r\nHouse rules\r\nBe kind\r\nPage the sysop\x07\r\nGoodbye"
+  expect finds("sysop", source) and not finds("xq", source)
+}
+
 test "a black block is found, unless it's on black" {
   expect finds("█", screens.file(["█  █", "████", "█  █"], "\x1b[30;47m\x1b[2J"))
   expect not finds("█", screens.file(["█"], "\x1b[30m"))
