@@ -85,6 +85,13 @@ fn end_of_string(bytes: [u8], start: Size) -> Size {
   require start <= bytes.size
   claim start <= result <= bytes.size
 
+  // No line's end is swallowed, except by a string that's closed with ESC \.
+  claim every at in start..result {
+    if bytes[at] is '\r' | '\n' {
+      at < result - 2 and bytes[result - 2] == escape and bytes[result - 1] == '\\'
+    }
+  }
+
   rest = bytes[start..]
   stop = rest.find_where(byte => byte == bell or byte == escape) else rest.size
   if rest.get(stop) == bell { return start + stop + 1 }

@@ -78,6 +78,22 @@ test "a code that's cut short takes nothing else with it" {
   expect commands("{start}\x1b[Cb") == [:move_by(1, 0), :put('b')]
 }
 
+table Noise | bytes: Str {
+  letter    | "a"
+  backslash | "\\"
+  ring      | "\x07"
+  cr        | "\r"
+  lf        | "\n"
+  color     | "\x1b[31m"
+  closing   | "\x1b\\"
+}
+
+test "a bell after a string's first line makes no difference" (pieces: List<Noise>) {
+  start = "\x1b{each("P", "]", "X", "^", "_")}{each("", "xq")}{each("\r", "\n")}"
+  rest = pieces.map(piece => piece.bytes).join("")
+  expect commands(start + rest) == commands(start + rest.replace("\x07", ""))
+}
+
 test "a block character ends a broken code, and is drawn" {
   expect commands(concat(["\x1b[1;", [0xdb]])) == [:put(0xdb)]
 }
