@@ -43,6 +43,9 @@ Drawing
 - Codes mean what they did in DOS's ANSI.SYS and code page 437, on a page that never scrolls. A
   board's own macros, such as `@X1F` or `|07`, are shown as text.
 - The known codes are ESC [ with A to H, f, J, K, m, s or u, ESC 7 and 8, and modes 7 and 33.
+- ESC P, ESC ], ESC X, ESC ^ and ESC _ are skipped up to a bell that comes before any CR, LF or ESC,
+  or else up to the next code if that's ESC \. Otherwise they end with their line, or at the next
+  code. A bell on a later line makes no difference.
 - Filling the last column wraps at once, so a full row followed by CR LF leaves a blank row.
 - LF alone starts a new line, a form feed clears the screen, and a bell is silent. Control bytes
   with no job, such as ♥, are drawn.

@@ -79,8 +79,9 @@ fn escape_code(bytes: [u8], start: Size) -> Token {
   }
 }
 
-// A string, such as a window's title, runs to BEL or to ESC \. One that has neither is line noise,
-// and mustn't swallow the picture, so it ends with its line or at the next code.
+// A string, such as a window's title, runs to a BEL on its first line, or to ESC \. One that has
+// neither is line noise, and mustn't swallow the picture, so it ends with its line or at the next
+// code.
 fn end_of_string(bytes: [u8], start: Size) -> Size {
   require start <= bytes.size
   claim start <= result <= bytes.size
@@ -93,10 +94,11 @@ fn end_of_string(bytes: [u8], start: Size) -> Size {
   }
 
   rest = bytes[start..]
-  stop = rest.find_where(byte => byte == bell or byte == escape) else rest.size
-  if rest.get(stop) == bell { return start + stop + 1 }
+  stop = rest.find_or_end(escape)
+  line_end = rest[..stop].find_in(line_ends) else stop
+  if rest[..line_end].find(bell) is some(at) { return start + at + 1 }
   if rest.get(stop + 1) == '\\' { return start + stop + 2 }
-  start + (rest[..stop].find_in(line_ends) else stop)
+  start + line_end
 }
 
 // `start` is just past the ESC [.
