@@ -86,6 +86,20 @@ test "a terminal that grows shows more of the picture" {
   expect visit.rows_after("") == ("line 21", "line 60")
 }
 
+test "the title follows a terminal that grows, with no key pressed" {
+  var visit = Visit([("long.ans", numbered_lines(100))])
+  _ = visit.press("\r{end}")
+  visit.session.resize((80, 50))
+  screen = visit.press("")
+  expect screen.contains("row 53 of 100") and screen.lines()[1] == "line 53"
+
+  visit = Visit([("wide.ans", "x".repeat(79))])
+  visit.session.resize((60, 24))
+  expect visit.press("\r{right.repeat(3)}").contains("column 20 of 79")
+  visit.session.resize((80, 24))
+  expect visit.press("").contains("column 1 of 79")
+}
+
 test "all 80 columns fit an ordinary terminal, and a narrow one scrolls sideways" {
   row = "<{"-".repeat(78)}>"
   var visit = Visit([("wide.ans", row)])
