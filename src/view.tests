@@ -10,11 +10,15 @@ import ./screens { boxed, logo, new_text, old_text, under_logo }
 const up = "\x1b[A"
 const down = "\x1b[B"
 const right = "\x1b[C"
+const left = "\x1b[D"
+const page_up = "\x1b[5~"
 const page_down = "\x1b[6~"
 const home = "\x1b[H"
 const end = "\x1b[F"
 const escape = "\x1b"
 const shift_tab = "\x1b[Z"
+const wheel_up = "\x1b[<64;5;3M"
+const wheel_down = "\x1b[<65;5;3M"
 const click_on_second_tile = "\x1b[<0;30;6M\x1b[<0;30;6m"
 
 with Fs, Disk, FileInfo, FileControl = FakeDisk.new()
@@ -769,4 +773,40 @@ test "an open picture offers s, and all of its keys fit an ordinary terminal" {
   var visit = Visit([("tour.ans", tour)])
   expect visit.bottom_line_after("\r")
     == "n next  p prev  down scroll  s save  r reworkings  f files  escape back  q quit"
+}
+
+// No two parts of this picture look alike.
+fn scrambled_rows(edit rng: random.Rng) -> List<Text> {
+  List.filled_by(60, _ => List.filled_by(79, _ => 'a' + u8(rng.below(26))).utf8_lossy())
+}
+
+fn number_after(word: Str, title: Str) -> Int {
+  rest = title.cut_text("{word} ").1 else panic("there's no {word} in {title}")
+  rest.cut(' ').0.trim_suffix(",").to_int() else panic("the {word} is cut short in {title}")
+}
+
+const scroll_keys = [up, down, left, right, page_up, page_down, home, end, wheel_up, wheel_down]
+
+test "whatever is pressed or resized, the title gives the first row and column in view" (
+  seed: u64,
+) {
+  var rng = random.new(seed), columns = 80
+  rows = scrambled_rows(edit rng)
+  var visit = Visit([("a.ans", "{rows.join("\n")}\x0c".repeat(1 + rng.below(2)))])
+  _ = visit.press("\r")
+  for _ in 0..20 {
+    match rng.below(4) {
+      0 => {
+        columns = 33 + rng.below(60)
+        visit.session.resize((columns, 6 + rng.below(64)))
+      }
+      1 => visit.session.send_keys(["s", "x", "n", "p", "ff"][rng.below(5)])
+      else => visit.session.send_keys(scroll_keys[rng.below(scroll_keys.size)])
+    }
+
+    screen = visit.frame().text()
+    [title, first, ..] = screen.lines() else panic("the screen has no picture")
+    (row, column) = (number_after("row", title), number_after("column", title))
+    expect first == rows[row - 1][column - 1..].first_bytes(columns)
+  }
 }
