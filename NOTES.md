@@ -1,7 +1,8 @@
 # Notes
 
 ## Open questions
-None.
+1. What should a title give up when the terminal can't fit both its page's label and its row and
+   column, as at 30 columns? It keeps the label, so rule 13 doesn't hold there.
 
 ## Rules that must always hold
 1. Nothing in a file, or in its name, can give orders to my terminal.
@@ -23,6 +24,7 @@ None.
 11. Every character that I can see on a page is in its saved text, in its own row and column, and
     hidden writing isn't.
 12. I'm told "Saved" only if the whole text is in the file.
+13. An open picture's title gives the first row and column that are in view.
 
 ## Other rules
 Files
@@ -124,6 +126,7 @@ Comparing and showing
 - A corner is still in place if it has moved with the others, and its character is laid out as
   before for 12 columns on each side and a row above and below. So a logo loses corners where new
   artwork of that character comes so near. Only a screen's first 16 corners of each shape count.
+- A title that has no room for "row 80 of 100, column 1 of 8" says "row 80, column 1".
 - A preview shows about one screenful, from the first row that has anything on it.
 - On a terminal with 16 colors, brown is that terminal's own dark yellow (codes 33 and 43), in the
   open picture and in the previews. A preview blends neighboring colors, so where red and brown are

@@ -1,5 +1,6 @@
 // Where the visitor is in the gallery. This module knows nothing about the terminal.
 import ./gallery { Gallery, Page, PictureId, Reworking, Turn }
+import ./grid { Grid }
 import ./saving { Report, Saver }
 import ./search { Query, Scope }
 
@@ -16,6 +17,15 @@ pub fn Viewer.turn(edit self, shown: Gallery, turn: Turn) {
   }
 
   if shown.turned(@page.origin, turn) is some(page) { self = Viewer { page } }
+}
+
+// Returns the nearest view to this one that keeps a window of this size on the picture.
+pub fn Viewer.fitted(self, drawn: Grid, columns: Size, rows: Size) -> Viewer {
+  Viewer {
+    ..self,
+    left: scrolled_to(@left, drawn.width(), columns),
+    top: scrolled_to(@top, drawn.height(), rows),
+  }
 }
 
 // A picture's reworkings, and the position of the one that's selected.

@@ -18,6 +18,7 @@ const muted = Style { dim: true }
 
 const tile_width = preview.width + 2
 const tile_height = preview.height / 2 + 2
+const title_height = 1
 const title_gap = 2
 const scroll_bar_width = 1
 const columns_per_step = 8
@@ -74,13 +75,17 @@ fn save_message(report: Report) -> Text {
 
 // `label` follows the title, and is the last thing to be cut short.
 fn title_bar(title: Str, detail: Str, label: Str = "") {
-  ui.with_size(height: :fixed(1), (columns, _) => ui.row(gap: title_gap, () => {
-    beside_detail = columns - detail.size - title_gap
-    has_detail = label.is_empty() or label.size < beside_detail
-    room = if has_detail { beside_detail } else { columns }
+  ui.with_size(height: :fixed(title_height), (columns, _) => ui.row(gap: title_gap, () => {
+    has_detail = label.is_empty() or detail.size <= room_for_detail(columns, label)
+    room = if has_detail { columns - detail.size - title_gap } else { columns }
     ui.label(labelled(title, label, room), style: heading, width: :fill)
     if has_detail { ui.label(detail, style: muted) }
   }))
+}
+
+// A label keeps a column in front of it, for the "…" of a title that's cut short.
+fn room_for_detail(columns: Size, label: Str) -> Int {
+  columns - title_gap - if label.is_empty() { 0 } else { label.size + 1 }
 }
 
 // Cuts the name short, if that's needed to fit its label into these columns too.
@@ -219,18 +224,26 @@ fn picture_page(shown: Gallery, edit viewer: Viewer) {
 
   picture = shown.pictures[viewer.page.picture]
   origin = viewer.page.origin
-  title_bar(origin.name, position(viewer, picture.grid), origin.label() + copies_mark(picture))
-  ui.with_size((columns, rows) => {
-    scroll(edit viewer, picture.grid, columns, rows)
-    ui.canvas((edit frame) => {
-      painting.paint_grid(edit frame, picture.grid, viewer.left, viewer.top, shown.color_support)
+  label = origin.label() + copies_mark(picture)
+  ui.with_size((columns, height) => {
+    rows = max(height - title_height, 0)
+    seen = viewer.fitted(picture.grid, columns, rows)
+    title_bar(origin.name, position(seen, picture.grid, room_for_detail(columns, label)), label)
+    ui.column(height: :fill, () => {
+      scroll(edit viewer, picture.grid, columns, rows)
+      ui.canvas((edit frame) => {
+        painting.paint_grid(edit frame, picture.grid, seen.left, seen.top, shown.color_support)
+      })
     })
   })
 }
 
-fn position(viewer: Viewer, drawn: Grid) -> Text {
+// Leaves out the picture's size if there isn't room for it.
+fn position(seen: Viewer, drawn: Grid, room: Int) -> Text {
   if drawn.height() == 0 { return "blank" }
-  "row {viewer.top + 1} of {drawn.height()}, column {viewer.left + 1} of {drawn.width()}"
+  (row, column) = ("row {seen.top + 1}", "column {seen.left + 1}")
+  whole = "{row} of {drawn.height()}, {column} of {drawn.width()}"
+  if whole.size <= room { whole } else { "{row}, {column}" }
 }
 
 // The library's scrolling widgets have a bar, which would hide the last column of a picture that's

@@ -509,6 +509,12 @@ test "a long name is cut short before the page number is" {
   expect visit.press("r").lines()[0].contains("…, page 1 of 3")
 }
 
+test "a narrow title drops the picture's size before it drops the row and column" {
+  var visit = Visit([("long.ans", "{numbered_lines(100)}\x0cx")])
+  visit.session.resize((40, 24))
+  expect visit.press("\r{down}").lines()[0] == "long.ans, page 1 of 2    row 2, column 1"
+}
+
 fn film(frames: Size) -> Text { List.filled_by(frames, at => "frame {at + 1}\x0c").join("") }
 
 test "an animation says so, and only its last page is shown and searched" {
