@@ -759,6 +759,17 @@ test "the whole page is saved however it's scrolled, and the view stays" {
   expect saved_files() == [("long.txt", "{numbered_lines(100)}\n")]
 }
 
+test "on a narrow terminal, the last row stays in view during a save and after it" {
+  (columns, more) = each((40, ""), (70, "\x0cx"))
+  var visit = Visit([("long.ans", numbered_lines(100) + more)])
+  visit.session.resize((columns, 24))
+  for keys in ["\r{end}", "s", "x"] {
+    screen = visit.press(keys)
+    expect screen.contains("row 80 of 100")
+    expect screen.lines()[1] == "line 80" and screen.lines()[21] == "line 100"
+  }
+}
+
 test "a picture of more than 10,000 rows isn't saved" {
   var visit = Visit([("tall.ans", "\x1b[10001;1Hx")])
   expect visit.bottom_line_after("\rs") == "Not saved: the picture is more than 10,000 rows tall"
