@@ -827,3 +827,23 @@ test "whatever is pressed or resized, the title gives the first row and column i
     expect first == rows[row - 1][column - 1..].first_bytes(columns)
   }
 }
+
+// Two visitors scroll alike, but one of them also saves, and looks at the list of files.
+test "a message or a list that has come and gone makes no difference to the view" (seed: u64) {
+  var rng = random.new(seed)
+  source = "{scrambled_rows(edit rng).join("\n")}\x0c".repeat(1 + rng.below(2))
+  var plain = Visit([("a.ans", source)]), busy = Visit([("a.ans", source)])
+  if rng.below(2) == 0 { Fs.free_bytes = 0 }
+  size = (20 + rng.below(70), 8 + rng.below(30))
+  plain.session.resize(size)
+  busy.session.resize(size)
+  expect busy.press("\r") == plain.press("\r")
+  for _ in 0..12 {
+    if rng.below(3) == 0 { expect busy.press("ff") == plain.press("") }
+    if rng.below(2) == 0 { expect busy.press("s").lines()[size.1 - 1].contains("aved") }
+
+    // The wheel leaves the message there, and x takes it away.
+    keys = "{scroll_keys[rng.below(scroll_keys.size)]}x"
+    expect busy.press(keys) == plain.press(keys)
+  }
+}
