@@ -96,7 +96,7 @@ Saving
   gave still leads to the screens. Other saves work after any such change.
 - If the gallery can't tell where I started, it still opens, but replaces only its own saves.
 - "Saved" or "Not saved:" stays until the next key, which also does its usual job. The mouse and a
-  resize leave it there.
+  resize leave it there. It covers all the lines that list the keys, so the picture doesn't move.
 - If the disk fails just after the file is in place, the line is "Saved a.txt, but the disk may not
   keep it".
 - A save that's killed leaves the old file or the new one, and perhaps a hidden ".saving-….txt".

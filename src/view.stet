@@ -32,17 +32,21 @@ pub fn show(shown: Gallery, edit state: App) {
     false
   })
 
-  if edit state.places.last() is some(place) {
-    match edit place {
-      :picture(viewer) => picture_page(shown, edit viewer)
-      :reworkings(reworkings) => reworkings_page(shown, edit reworkings)
+  ui.with_size((columns, rows) => {
+    is_resized = ui.has_changed("terminal's size", "{columns} by {rows}")
+    if edit state.places.last() is some(place) {
+      match edit place {
+        :picture(viewer) => picture_page(shown, edit viewer, is_resized)
+        :reworkings(reworkings) => reworkings_page(shown, edit reworkings)
+      }
+    } else {
+      front_page(shown, edit state)
     }
-  } else {
-    front_page(shown, edit state)
-  }
 
-  if not state.is_typing { shortcuts(shown, edit state) }
-  if state.last_save is some(report) { ui.label(save_message(report)) } else { ui.key_help() }
+    if not state.is_typing { shortcuts(shown, edit state) }
+    ui.column(height: :at_most(max(rows - title_height, 0)), () => footer(state.last_save))
+  })
+
   if state.file_list is some(list) { files_dialog(shown, list, edit state) }
 }
 
@@ -59,6 +63,19 @@ fn shortcuts(shown: Gallery, edit state: App) {
 
   if not state.places.is_empty() and ui.is_pressed(:escape, help: "back") { state.go_back() }
   if ui.is_pressed(:char('q'), help: "quit") { ui.quit() }
+}
+
+// On a narrow terminal the keys take several lines. A message covers them, and doesn't replace
+// them, so that the picture keeps its size.
+fn footer(last_save: Report?) {
+  ui.with_size(height: :fit, (columns, rows) => {
+    ui.key_help()
+    report = last_save else return
+    ui.overlay(:bottom_left, width: :fixed(columns), height: :fixed(max(rows, 1)), () => {
+      ui.spacer()
+      ui.label(save_message(report))
+    })
+  })
 }
 
 // A reason comes before the name, so that a long name can't push it off the line.
@@ -216,7 +233,7 @@ fn copies_mark(picture: Picture) -> Text {
   if copies > 0 { " +{copies}" } else { "" }
 }
 
-fn picture_page(shown: Gallery, edit viewer: Viewer) {
+fn picture_page(shown: Gallery, edit viewer: Viewer, is_resized: Bool) {
   if viewer.page.origin.has_other_pages() {
     if ui.is_pressed(:char('n'), help: "next") { viewer.turn(shown, :next) }
     if ui.is_pressed(:char('p'), help: "prev") { viewer.turn(shown, :previous) }
@@ -230,7 +247,14 @@ fn picture_page(shown: Gallery, edit viewer: Viewer) {
     seen = viewer.fitted(picture.grid, columns, rows)
     title_bar(origin.name, position(seen, picture.grid, room_for_detail(columns, label)), label)
     ui.column(height: :fill, () => {
-      scroll(edit viewer, picture.grid, columns, rows)
+      // Only a scroll or a resize moves the view for good. The picture also grows for a while when
+      // there are fewer keys to list, as there are under the list of files.
+      (right, down) = distance_scrolled(picture.grid, rows)
+      if is_resized or (right, down) != (0, 0) {
+        viewer.left = app.scrolled_to(seen.left + right, picture.grid.width(), columns)
+        viewer.top = app.scrolled_to(seen.top + down, picture.grid.height(), rows)
+      }
+
       ui.canvas((edit frame) => {
         painting.paint_grid(edit frame, picture.grid, seen.left, seen.top, shown.color_support)
       })
@@ -248,29 +272,27 @@ fn position(seen: Viewer, drawn: Grid, room: Int) -> Text {
 
 // The library's scrolling widgets have a bar, which would hide the last column of a picture that's
 // as wide as the terminal.
-fn scroll(edit viewer: Viewer, drawn: Grid, columns: Size, rows: Size) {
-  var left: Int = viewer.left, top: Int = viewer.top
-  if ui.is_pressed(:up) { top -= 1 }
-  if ui.is_pressed(:down, help: "scroll") { top += 1 }
-  if ui.is_pressed(:left) { left -= columns_per_step }
-  if ui.is_pressed(:right) { left += columns_per_step }
-  if ui.is_pressed(:page_up) { top -= rows }
-  if ui.is_pressed(:page_down) or ui.is_pressed(:char(' ')) { top += rows }
-  if ui.is_pressed(:home) { (left, top) = (0, 0) }
-  if ui.is_pressed(:end) { top = drawn.height() }
+fn distance_scrolled(drawn: Grid, rows: Size) -> (Int, Int) {
+  var right = 0, down = 0
+  if ui.is_pressed(:up) { down -= 1 }
+  if ui.is_pressed(:down, help: "scroll") { down += 1 }
+  if ui.is_pressed(:left) { right -= columns_per_step }
+  if ui.is_pressed(:right) { right += columns_per_step }
+  if ui.is_pressed(:page_up) { down -= rows }
+  if ui.is_pressed(:page_down) or ui.is_pressed(:char(' ')) { down += rows }
+  if ui.is_pressed(:home) { (right, down) = (-drawn.width(), -drawn.height()) }
+  if ui.is_pressed(:end) { down = drawn.height() }
   ui.on_event(event => {
     match event {
-      :mouse(tui.MouseEvent { act: :scroll_up, .. }) => top -= rows_per_wheel_step
-      :mouse(tui.MouseEvent { act: :scroll_down, .. }) => top += rows_per_wheel_step
+      :mouse(tui.MouseEvent { act: :scroll_up, .. }) => down -= rows_per_wheel_step
+      :mouse(tui.MouseEvent { act: :scroll_down, .. }) => down += rows_per_wheel_step
       else => return false
     }
 
     true
   })
 
-  // This runs with no key too, since the terminal may have grown.
-  viewer.left = app.scrolled_to(left, drawn.width(), columns)
-  viewer.top = app.scrolled_to(top, drawn.height(), rows)
+  (right, down)
 }
 
 fn files_dialog(shown: Gallery, list: FileList, edit state: App) {

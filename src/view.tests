@@ -88,6 +88,8 @@ test "a terminal that grows shows more of the picture" {
   _ = visit.press("\r{end}")
   visit.session.resize((80, 42))
   expect visit.rows_after("") == ("line 21", "line 60")
+  visit.session.resize((80, 24))
+  expect visit.rows_after("") == ("line 21", "line 42")
 }
 
 test "the title follows a terminal that grows, with no key pressed" {
@@ -515,6 +517,12 @@ test "a narrow title drops the picture's size before it drops the row and column
   expect visit.press("\r{down}").lines()[0] == "long.ans, page 1 of 2    row 2, column 1"
 }
 
+test "the keys don't push the title off a short terminal" {
+  var visit = Visit([("long.ans", numbered_lines(100))])
+  visit.session.resize((20, each(1..=6)))
+  expect visit.press("\r").contains("row 1, column 1")
+}
+
 fn film(frames: Size) -> Text { List.filled_by(frames, at => "frame {at + 1}\x0c").join("") }
 
 test "an animation says so, and only its last page is shown and searched" {
@@ -767,6 +775,7 @@ test "on a narrow terminal, the last row stays in view during a save and after i
     screen = visit.press(keys)
     expect screen.contains("row 80 of 100")
     expect screen.lines()[1] == "line 80" and screen.lines()[21] == "line 100"
+    expect screen.contains("s save") == (keys != "s")
   }
 }
 
@@ -828,7 +837,7 @@ test "whatever is pressed or resized, the title gives the first row and column i
   }
 }
 
-// Two visitors scroll alike, but one of them also saves, and looks at the list of files.
+// Two visitors scroll alike, but one of them also saves, and looks at files and reworkings.
 test "a message or a list that has come and gone makes no difference to the view" (seed: u64) {
   var rng = random.new(seed)
   source = "{scrambled_rows(edit rng).join("\n")}\x0c".repeat(1 + rng.below(2))
@@ -840,6 +849,11 @@ test "a message or a list that has come and gone makes no difference to the view
   expect busy.press("\r") == plain.press("\r")
   for _ in 0..12 {
     if rng.below(3) == 0 { expect busy.press("ff") == plain.press("") }
+    if rng.below(3) == 0 {
+      _ = busy.press(["r", "f\r"][rng.below(2)])
+      expect busy.press(escape) == plain.press("")
+    }
+
     if rng.below(2) == 0 { expect busy.press("s").lines()[size.1 - 1].contains("aved") }
 
     // The wheel leaves the message there, and x takes it away.
