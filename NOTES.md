@@ -3,6 +3,9 @@
 ## Open questions
 1. What should a title give up when the terminal can't fit both its page's label and its row and
    column, as at 30 columns? It keeps the label, so rule 13 doesn't hold there.
+2. Should a visit that began outside the screens be protected if they're renamed, and its starting
+   folder is moved in among them too? It isn't, since the gallery may not look at the folders above
+   its own, and allowed saves have to go on working after a rename.
 
 ## Rules that must always hold
 1. Nothing in a file, or in its name, can give orders to my terminal.
