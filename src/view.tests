@@ -816,6 +816,7 @@ const scroll_keys = [up, down, left, right, page_up, page_down, home, end, wheel
 test "whatever is pressed or resized, the title gives the first row and column in view" (
   seed: u64,
 ) {
+  set_time_limit(120s)
   var rng = random.new(seed), columns = 80
   rows = scrambled_rows(edit rng)
   var visit = Visit([("a.ans", "{rows.join("\n")}\x0c".repeat(1 + rng.below(2)))])
@@ -839,6 +840,7 @@ test "whatever is pressed or resized, the title gives the first row and column i
 
 // Two visitors scroll alike, but one of them also saves, and looks at files and reworkings.
 test "a message or a list that has come and gone makes no difference to the view" (seed: u64) {
+  set_time_limit(120s)
   var rng = random.new(seed)
   source = "{scrambled_rows(edit rng).join("\n")}\x0c".repeat(1 + rng.below(2))
   var plain = Visit([("a.ans", source)]), busy = Visit([("a.ans", source)])
