@@ -1,12 +1,5 @@
 # Notes
 
-## Open questions
-1. What should a title give up when the terminal can't fit both its page's label and its row and
-   column, as at 30 columns? It keeps the label, so rule 13 doesn't hold there.
-2. Should a visit that began outside the screens be protected if they're renamed, and its starting
-   folder is moved in among them too? It isn't, since the gallery may not look at the folders above
-   its own, and allowed saves have to go on working after a rename.
-
 ## Rules that must always hold
 1. Nothing in a file, or in its name, can give orders to my terminal.
 2. No file, however damaged, crashes or hangs the gallery.
@@ -27,7 +20,8 @@
 11. Every character that I can see on a page is in its saved text, in its own row and column, and
     hidden writing isn't.
 12. I'm told "Saved" only if the whole text is in the file.
-13. An open picture's title gives the first row and column that are in view.
+13. An open picture's title gives the first row and column that are in view. If it has no room for
+    both those and its page's label, it keeps the label and drops the row and column.
 
 ## Other rules
 Files
