@@ -1,14 +1,10 @@
 import random
 import tasks
-import ./screen_file
 import ./screens { Stroke }
 
 test "any files can be hung, found by name and compared" (sources: List<List<u8>>) {
-  files = List.filled_by(sources.size, at => DrawnFile {
-    name: "<{at}>",
-    pages: screen_file.draw(sources[at]),
-  })
-
+  // The brackets keep one name from being part of another.
+  files = screens.drawn_files(List.filled_by(sources.size, at => ("<{at}>", copy sources[at])))
   shown = Gallery.new(files, :true_color)
   for file in files {
     ids = shown.matching(Query.new(file.name, :names))
@@ -22,12 +18,7 @@ test "any files can be hung, found by name and compared" (sources: List<List<u8>
 }
 
 fn gallery_of(sources: [List<u8>]) -> Gallery {
-  files = List.filled_by(sources.size, at => DrawnFile {
-    name: "{at}",
-    pages: screen_file.draw(sources[at]),
-  })
-
-  Gallery.new(files, :true_color)
+  Gallery.new(screens.numbered_files(sources), :true_color)
 }
 
 // Returns the positions of each picture's reworkings, in the gallery's order.

@@ -1,12 +1,8 @@
-import ./screen_file
+import ./screens
 
 // Returns the names in each group, for files that are named by their positions.
 fn grouped(sources: [Str]) -> List<Text> {
-  files = List.filled_by(sources.size, at => DrawnFile {
-    name: "{at}",
-    pages: screen_file.draw(sources[at]),
-  })
-
+  files = screens.numbered_files(sources.map(source => copy source.bytes))
   group(files).map(found => found.origins.map(origin => origin.name).join(" "))
 }
 

@@ -183,12 +183,10 @@ test "pages of 10,000 rows in all are shown, more are an animation, and one of m
   expect Stderr.bytes.contains("left out \"art/welcome.ans\"") == (first > 10_000)
 }
 
-const samples = embed "../samples/"
-
 test "a dozen files that each erase 99,000 wide rows are left out, in little memory" {
   run_as_written()
   io.remove("art/welcome.ans")
-  for (name, bytes) in samples { Fs.write_file("art/{name}", bytes) }
+  for (name, bytes) in screens.samples() { Fs.write_file("art/{name}", bytes) }
   erases = "\x1b[44m{"\x1b[K\n".repeat(99_000)}"
   for number in 1..=12 {
     Fs.write_file("art/{number}.ans", concat(["{number}", erases, screens.widest]))
@@ -266,13 +264,8 @@ test "nothing in a file or its name gives orders to the terminal" {
   Stdin.after(4s, "\x1b[C\r")  // One of the bytes is a form feed, so there's a second page.
   Stdin.after(5s, "q")
   expect main() == 0 and last_screen().contains("The end")
-
-  // The terminal library resets the keyboard as it closes, and all the rest has to be drawing.
-  output = Stdout.out.utf8() else panic("the output isn't UTF-8")
-  (before, after) = output.cut_text("\x1b[>4m")
-  expect tui.is_drawing_only(before) and tui.is_drawing_only(after else "")
-  expect Stderr.bytes.utf8() is some(report) and report.contains(".link")
-  expect Stderr.bytes.utf8_lossy().trim().chars.all(char => not char.is_unsafe_to_print())
+  expect_no_orders(error_lines: 1)
+  expect Stderr.bytes.contains(".link")
 }
 
 // The gallery has no reason to send any of these, though some would pass for drawing.
@@ -317,6 +310,7 @@ fn name_of(pieces: Pieces) -> Text {
 
 // Checks that there are no orders in what was sent, and that standard error has just these lines.
 fn expect_no_orders(error_lines: Size) {
+  // The terminal library resets the keyboard as it closes, and all the rest has to be drawing.
   output = Stdout.out.utf8() else panic("the output isn't UTF-8")
   (before, after) = output.cut_text("\x1b[>4m")
   expect tui.is_drawing_only(before) and tui.is_drawing_only(after else "")

@@ -1,14 +1,13 @@
 import ./drawing
-
-fn film(frames: Size) -> Pages {
-  drawing.draw(List.filled_by(frames, at => "frame {at + 1}\x0c").join(""))
-}
+import ./screens { film }
 
 test "20 pages are all shown, and of more only the last" {
-  expect film(20).shown.size == 20 and not film(20).is_animation()
+  twenty = drawing.draw(film(20))
+  expect twenty.shown.size == 20 and not twenty.is_animation()
   frames = each(21, 22, 100)
-  expect film(frames).shown.map(page => page.text()) == ["frame {frames}"]
-  expect film(frames).count == frames and film(frames).is_animation()
+  more = drawing.draw(film(frames))
+  expect more.shown.map(page => page.text()) == ["frame {frames}"]
+  expect more.count == frames and more.is_animation()
 }
 
 test "so are 10,000 rows, not counting the blank ones" {

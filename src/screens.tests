@@ -2,6 +2,7 @@
 import random
 import ./cp437
 import ./grid { Grid }
+import ./groups { DrawnFile }
 import ./pages { Pages }
 import ./screen_file
 
@@ -13,6 +14,25 @@ pub fn picture_of(source: [u8]) -> Grid {
   if drawn.count != 1 { panic("the file has {drawn.count} pages") }
   drawn.shown[0]
 }
+
+// Draws the files of a folder, each from its name and its bytes.
+pub fn drawn_files(files: [(Text, List<u8>)]) -> List<DrawnFile> {
+  files.map(((name, source)) => DrawnFile { name, pages: screen_file.draw(source) })
+}
+
+// Draws files that are named by their positions.
+pub fn numbered_files(sources: [List<u8>]) -> List<DrawnFile> {
+  drawn_files(List.filled_by(sources.size, at => ("{at}", copy sources[at])))
+}
+
+const sample_folder = embed "../samples/"
+
+pub fn samples() -> List<(Text, List<u8>)> {
+  sample_folder.map(((name, bytes)) => (copy name, copy bytes))
+}
+
+// Returns a file whose pages say "frame 1", "frame 2" and so on.
+pub fn film(frames: Size) -> Text { List.filled_by(frames, at => "frame {at + 1}\x0c").join("") }
 
 pub const logo: List<Text> = [
   "██    ██  ██    ██████  ██    ██  ██████      ████    ██      ██  ██",

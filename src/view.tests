@@ -2,10 +2,8 @@
 import io
 import random
 import system { FakeDisk }
-import ./groups { DrawnFile }
 import ./likeness { Fingerprint }
-import ./screen_file
-import ./screens { boxed, logo, new_text, old_text, under_logo }
+import ./screens { boxed, film, logo, new_text, old_text, samples, under_logo }
 
 const up = "\x1b[A"
 const down = "\x1b[B"
@@ -30,9 +28,7 @@ fn Visit.new(files: [(Str, Str)]) -> Visit {
 }
 
 fn Visit.of_bytes(files: [(Text, List<u8>)]) -> Visit {
-  drawn = files.map(((name, source)) => DrawnFile { name, pages: screen_file.draw(source) })
-
-  shown = Gallery.new(drawn, :true_color)
+  shown = Gallery.new(screens.drawn_files(files), :true_color)
   state = App.new(shown, saving.Saver("/tmp"))
   Visit { state, shown, session: ui.Session.new((80, 24), theme) }
 }
@@ -323,10 +319,8 @@ test "the same plain box around other words isn't a reworking" {
   expect visit.press("{each("", right)}r").contains("0 found")
 }
 
-const samples = embed "../samples/"
-
 test "another logo in the same lettering isn't a reworking" {
-  var files = samples.map(((name, bytes)) => (copy name, copy bytes))
+  var files = samples()
   files.insert(0, ("a.ans", screens.file(under_logo(old_text))))
   var visit = Visit.of_bytes(files)
   expect visit.press("r").contains("0 found")
@@ -453,9 +447,9 @@ test "a file counts once, however many of its pages draw a picture" {
 }
 
 test "a clear at the end of each sample changes nothing" {
-  var plain = Visit.of_bytes(samples.map(((name, bytes)) => (copy name, copy bytes)))
+  var plain = Visit.of_bytes(samples())
   var cleared =
-    Visit.of_bytes(samples.map(((name, bytes)) => (copy name, concat([bytes, "\x1b[2J"]))))
+    Visit.of_bytes(samples().map(((name, bytes)) => (copy name, concat([bytes, "\x1b[2J"]))))
   expect cleared.press("") == plain.press("")
 }
 
@@ -523,8 +517,6 @@ test "the keys don't push the title off a short terminal" {
   expect visit.press("\r").contains("row 1, column 1")
 }
 
-fn film(frames: Size) -> Text { List.filled_by(frames, at => "frame {at + 1}\x0c").join("") }
-
 test "an animation says so, and only its last page is shown and searched" {
   var visit = Visit([("film.ans", film(20))])
   expect visit.press("").contains("20 pictures in 1 file")
@@ -544,7 +536,7 @@ test "so does its line under f, where another file's name is on the tile" {
 }
 
 fn sample(name: Str) -> List<u8> {
-  (_, bytes) = samples.first_where(found => found.0 == name) else panic("{name} isn't a sample")
+  (_, bytes) = samples().first_where(found => found.0 == name) else panic("{name} isn't a sample")
   copy bytes
 }
 
@@ -704,7 +696,7 @@ test "every page is listed once, and n and p lead from it through just its own f
 }
 
 test "the lighthouse sample has a logo, the rules and a login" {
-  var visit = Visit.of_bytes(samples.map(((name, bytes)) => (copy name, copy bytes)))
+  var visit = Visit.of_bytes(samples())
   expect visit.title_after("/rules\r\r") == "lighthouse.ans, page 2 of 3"
   expect visit.press("p").contains("L I G H T") and visit.press("nn").contains("Login:")
 }
