@@ -4,51 +4,12 @@ import random
 import system { FakeDisk }
 import ./likeness { Fingerprint }
 import ./screens { boxed, film, logo, new_text, old_text, samples, under_logo }
-
-const up = "\x1b[A"
-const down = "\x1b[B"
-const right = "\x1b[C"
-const left = "\x1b[D"
-const page_up = "\x1b[5~"
-const page_down = "\x1b[6~"
-const home = "\x1b[H"
-const end = "\x1b[F"
-const escape = "\x1b"
-const shift_tab = "\x1b[Z"
-const wheel_up = "\x1b[<64;5;3M"
-const wheel_down = "\x1b[<65;5;3M"
-const click_on_second_tile = "\x1b[<0;30;6M\x1b[<0;30;6m"
+import ./visits/helpers {
+  Visit, captions, click_on_second_tile, down, end, escape, home, left, page_down, page_up, right,
+  shift_tab, up, wheel_down, wheel_up,
+}
 
 with Fs, Disk, FileInfo, FileControl = FakeDisk.new()
-
-type Visit { shown: Gallery, state: App, session: ui.Session }
-
-fn Visit.new(files: [(Str, Str)]) -> Visit {
-  Visit.of_bytes(files.map(((name, source)) => (copy name, copy source.bytes)))
-}
-
-fn Visit.of_bytes(files: [(Text, List<u8>)]) -> Visit {
-  shown = Gallery.new(screens.drawn_files(files), :true_color)
-  state = App.new(shown, saving.Saver("/tmp"))
-  Visit { state, shown, session: ui.Session.new((80, 24), theme) }
-}
-
-fn Visit.frame(edit self) -> tui.Frame {
-  @session.render((edit provider) => with ui.View = edit provider { show(@shown, edit @state) })
-}
-
-// Returns the text on the screen after these keys are typed.
-fn Visit.press(edit self, keys: Str) -> Text {
-  @session.send_keys(keys)
-  @frame().text()
-}
-
-// Returns the first and last rows of the open picture that are in view after these keys.
-fn Visit.rows_after(edit self, keys: Str) -> (Text, Text) {
-  screen = @press(keys)
-  lines = screen.lines()
-  (copy lines[1], copy lines[lines.size - 2])
-}
 
 fn numbered_lines(count: Size) -> Text { List.filled_by(count, at => "line {at + 1}").join("\n") }
 
@@ -75,8 +36,8 @@ test "a tall picture scrolls, and stops at its ends" {
   expect visit.rows_after("{end}{down}{down}") == ("line 39", "line 60")
   expect visit.rows_after(up) == ("line 38", "line 59")
   expect visit.press("").contains("row 38 of 60")
-  expect visit.rows_after("{home}\x1b[<65;5;5M") == ("line 4", "line 25")  // the wheel
-  expect visit.rows_after("\x1b[<64;5;5M") == ("line 1", "line 22")
+  expect visit.rows_after("{home}{wheel_down}") == ("line 4", "line 25")
+  expect visit.rows_after(wheel_up) == ("line 1", "line 22")
 }
 
 test "a terminal that grows shows more of the picture" {
@@ -141,40 +102,34 @@ fn three_boards() -> Visit {
   Visit([("owl.ans", "Quiet nights"), ("hawk.ans", "The Owl's rival"), ("fox.ans", "Free files")])
 }
 
-// Returns the captions of the tiles that are in view after these keys.
-fn Visit.tiles_after(edit self, keys: Str) -> Text {
-  screen = @press(keys).replace("╚", " ").replace("═", " ")
-  screen.words().filter(word => word.ends_with(".ans")).join(" ")
-}
-
 test "the filter narrows the tiles with each key, and Esc clears it" {
   var visit = three_boards()
-  expect visit.tiles_after("/w") == "owl.ans hawk.ans"
-  expect visit.tiles_after("k") == "hawk.ans" and visit.press("").contains("1 match in")
+  expect visit.captions_after("/w") == ["owl.ans", "hawk.ans"]
+  expect visit.captions_after("k") == ["hawk.ans"] and visit.press("").contains("1 match in")
   expect visit.press("z").contains("Nothing matches.")
-  expect visit.tiles_after("\x7f") == "hawk.ans"
-  expect visit.tiles_after(escape) == "owl.ans hawk.ans fox.ans"
+  expect visit.captions_after("\x7f") == ["hawk.ans"]
+  expect visit.captions_after(escape) == ["owl.ans", "hawk.ans", "fox.ans"]
   expect visit.rows_after("\r").0 == "The Owl's rival"
 }
 
 test "Tab switches between names and words" {
   var visit = three_boards()
-  expect visit.tiles_after("/owl") == "owl.ans hawk.ans"
-  expect visit.tiles_after("\t") == "owl.ans"
-  expect visit.tiles_after("\r\t") == "hawk.ans"
+  expect visit.captions_after("/owl") == ["owl.ans", "hawk.ans"]
+  expect visit.captions_after("\t") == ["owl.ans"]
+  expect visit.captions_after("\r\t") == ["hawk.ans"]
 }
 
 test "letters that are shortcuts can be typed in the filter" {
   var visit = three_boards()
-  expect visit.tiles_after("/q") == "owl.ans" and not visit.session.has_quit()
-  expect visit.tiles_after("\x7ffr") == "fox.ans"
+  expect visit.captions_after("/q") == ["owl.ans"] and not visit.session.has_quit()
+  expect visit.captions_after("\x7ffr") == ["fox.ans"]
 }
 
 test "after typing, the keys choose among the matches, and the filter outlasts a visit to one" {
   var visit = three_boards()
   expect visit.rows_after("/owl{each("\r", down)}{right}\r").0 == "The Owl's rival"
-  expect visit.tiles_after(escape) == "owl.ans hawk.ans"
-  expect visit.tiles_after("/ quiet") == "owl.ans"
+  expect visit.captions_after(escape) == ["owl.ans", "hawk.ans"]
+  expect visit.captions_after("/ quiet") == ["owl.ans"]
 }
 
 test "a click on a tile, or Shift-Tab, ends the typing" {
@@ -213,43 +168,43 @@ test "an empty folder says so" {
 
 const owl = "Welcome to the Night Owl\nCall 555-0134\nYour sysop is Ann"
 
-fn owl_through_the_years() -> Visit {
-  Visit([
+fn owl_through_the_years() -> List<(Text, Text)> {
+  [
     ("1991.ans", owl),
     ("1993.ans", owl.replace("0134", "0199")),
     ("1995.ans", "\x1b[1;35m{owl}"),
     ("copy.ans", owl),
     ("cove.ans", "Pirate Cove\nNo new users"),
-  ])
+  ]
 }
 
 // Keys that are pressed at random have pages to turn here too.
 fn any_kind_of_board() -> Visit {
-  Visit([
-    ("1991.ans", owl),
-    ("1993.ans", owl.replace("0134", "0199")),
-    ("1995.ans", "\x1b[1;35m{owl}"),
-    ("copy.ans", owl),
-    ("cove.ans", "Pirate Cove\nNo new users"),
-    ("tour.ans", "{owl}\x0cHouse rules\x0c{owl}"),
-  ])
+  Visit(owl_through_the_years() + [("tour.ans", "{owl}\x0cHouse rules\x0c{owl}")])
+}
+
+// Returns the keys and clicks that the screen now responds to, except for q.
+fn Visit.events_but_quit(edit self) -> List<tui.Event> {
+  _ = @frame()
+  @session.active_events().filter(event => event != :key(:char('q'), :plain))
 }
 
 test "r lists a picture's reworkings, with the most alike first" {
-  var visit = owl_through_the_years()
-  expect visit.tiles_after(each("r", "\rr")) == "1991.ans 1995.ans 1993.ans"
+  var visit = Visit(owl_through_the_years())
+  expect visit.captions_after(each("r", "\rr")) == ["1995.ans", "1993.ans"]
   screen = visit.press("")
   expect screen.starts_with("Reworkings of 1991.ans") and screen.contains("2 found")
   expect screen.contains("100% alike")
 }
 
 test "reworkings are found outside the filter too" {
-  var visit = owl_through_the_years()
-  expect visit.tiles_after("/0199\rr") == "1993.ans 1991.ans 1995.ans"
+  var visit = Visit(owl_through_the_years())
+  expect visit.captions_after("/0199\rr") == ["1991.ans +1", "1995.ans"]
+  expect visit.title_after("") == "Reworkings of 1993.ans"
 }
 
 test "a reworking can be opened, and Esc retraces each step" {
-  var visit = owl_through_the_years()
+  var visit = Visit(owl_through_the_years())
   expect visit.press("\rr{right}\r").contains("555-0199")
   expect visit.press("r").starts_with("Reworkings of 1993.ans")
   expect visit.press(escape).contains("555-0199")
@@ -260,16 +215,23 @@ test "a reworking can be opened, and Esc retraces each step" {
 }
 
 test "a picture with no reworkings says so" {
-  var visit = owl_through_the_years()
+  var visit = Visit(owl_through_the_years())
   expect visit.press("{end}r\rfr").contains("No other screen looks like this one.")
+}
+
+// Presses r on the selected tile.
+fn Visit.lists_only(edit self, name: Str, as_reworking_of: Str) -> Bool {
+  @title_after("r") == "Reworkings of {as_reworking_of}"
+    and @captions_after("") == [name]
+    and @press("").contains("1 found")
 }
 
 // Presses r on each of the two files, and returns whether it listed the other.
 fn list_each_other(a: [u8], b: [u8]) -> (Bool, Bool) {
   var visit = Visit.of_bytes([("a.ans", copy a), ("b.ans", copy b)])
-  lists_b = visit.tiles_after("r") == "a.ans b.ans" and visit.press("").contains("1 found")
-  _ = visit.press(escape)
-  (lists_b, visit.tiles_after("{right}r") == "b.ans a.ans" and visit.press("").contains("1 found"))
+  lists_b = visit.lists_only("b.ans", as_reworking_of: "a.ans")
+  for key in [escape, right] { _ = visit.press(key) }
+  (lists_b, visit.lists_only("a.ans", as_reworking_of: "b.ans"))
 }
 
 test "a logo with new words under it is a reworking" {
@@ -301,7 +263,8 @@ test "a recolored copy comes before one with new words" {
     ("red.ans", screens.file(under_logo(old_text), screens.red)),
   ])
 
-  expect visit.tiles_after("r") == "a.ans red.ans b.ans"
+  expect visit.captions_after("r") == ["red.ans", "b.ans"]
+  expect visit.title_after("") == "Reworkings of a.ans"
   screen = visit.press("")
   expect screen.contains("2 found") and screen.count("% alike") == 2
   expect screen.count("100% alike") == 1 and screen.cut_text("% alike").0.ends_with("100")
@@ -325,7 +288,8 @@ test "another logo in the same lettering isn't a reworking" {
   var visit = Visit.of_bytes(files)
   expect visit.press("r").contains("0 found")
   _ = visit.press(escape)
-  expect visit.tiles_after("/owl-1991\rr") == "owl-1991.ans owl-1994.ans owl-xmas.ans"
+  expect visit.captions_after("/owl-1991\rr") == ["owl-1994.ans", "owl-xmas.ans"]
+  expect visit.title_after("") == "Reworkings of owl-1991.ans"
   expect visit.press("").contains("2 found")
 }
 
@@ -337,22 +301,20 @@ test "any keys work at any size, and Esc leads back to the front page" (
   var visit = any_kind_of_board()
   visit.session.resize((columns % 100, rows % 30))
   for choice in choices.first_items(30) {
-    _ = visit.frame()
-    events = visit.session.active_events().filter(event => event != :key(:char('q'), :plain))
+    events = visit.events_but_quit()
     visit.session.send_event(events[choice % events.size])
   }
 
   _ = visit.frame()
   for _ in 0..visit.state.places.size + 2 { _ = visit.press(escape) }
   visit.session.resize((80, 24))
-  expect visit.tiles_after("").contains("cove.ans") and visit.state.places.is_empty()
+  expect visit.captions_after("").has("cove.ans") and visit.state.places.is_empty()
 }
 
 test "whatever is pressed or clicked, q then quits or is typed into the filter" (seed: u64) {
   var rng = random.new(seed), visit = any_kind_of_board()
   for _ in 0..1 + rng.below(12) {
-    _ = visit.frame()
-    events = visit.session.active_events().filter(event => event != :key(:char('q'), :plain))
+    events = visit.events_but_quit()
     match rng.below(6) {
       0 => visit.session.send_keys("/")
       1 => visit.session.send_keys(shift_tab)
@@ -365,7 +327,7 @@ test "whatever is pressed or clicked, q then quits or is typed into the filter" 
 }
 
 // The first four are reworkings of one another, with different percentages.
-const boards = [
+const boards: List<(Text, Text)> = [
   ("ox.ans", "Welcome to the Night Owl\nCall 555-0134\nYour sysop is Ann"),
   ("wx.ans", "Welcome to the Night Owl\nCall 555-0199\nYour sysop is Ann"),
   ("ow.ans", "Welcome to the Night Fox\nCall 555-0134\nYour sysop is Ann, who is away"),
@@ -399,16 +361,16 @@ test "whatever is typed, the tiles match the filter, and each has its own percen
       keys[rng.below(keys.size)]
     }
 
-    screen = visit.press(key).replace("╚", " ").replace("═", " ")
-    (lines, words) = (screen.lines(), screen.words().list())
-    names = words.filter(word => word.ends_with(".ans")).map(name => copy name)
+    screen = visit.press(key)
+    names = captions(screen)
     if screen.starts_with("Bulletin Board") {
-      expect names == names_for_filter(lines[1])
-    } else if screen.starts_with("Reworkings of") {
-      original = board_fingerprint(names[0])
-      shares = names[1..].map(name => "{likeness.between(original, board_fingerprint(name))}%")
-      expect shares.size == if names[0] == "cove.ans" { 0 } else { 3 }
-      expect words.filter(word => word.ends_with("%")).map(share => copy share) == shares
+      expect names == names_for_filter(screen.lines()[1])
+    } else if visit.title_after("").strip_prefix("Reworkings of ") is some(original) {
+      fingerprint = board_fingerprint(original)
+      shares = names.map(name => "{likeness.between(fingerprint, board_fingerprint(name))}%")
+      expect shares.size == if original == "cove.ans" { 0 } else { 3 }
+      unframed = screen.replace("═", " ")
+      expect unframed.words().filter(word => word.ends_with("%")).map(share => copy share) == shares
     }
   }
 }
@@ -452,19 +414,6 @@ test "a clear at the end of each sample changes nothing" {
     Visit.of_bytes(samples().map(((name, bytes)) => (copy name, concat([bytes, "\x1b[2J"]))))
   expect cleared.press("") == plain.press("")
 }
-
-// Returns the whole captions of the tiles that are in view after these keys.
-fn Visit.captions_after(edit self, keys: Str) -> List<Text> {
-  rows =
-    @press(keys).replace("╚", " ").replace("═", " ").replace("╝", " ").lines().map(row => copy row)
-  rows
-    .filter(row => row.contains(".ans") and not row.starts_with("Reworkings"))
-    .flat_map(row => row.split_text("  ").map(part => copy part.trim()))
-    .filter(caption => not caption.is_empty())
-}
-
-// Returns the title after these keys, without the detail on its right.
-fn Visit.title_after(edit self, keys: Str) -> Text { copy @press(keys).lines()[0].cut_text("  ").0 }
 
 test "a page's tile and title give its number, unless it's the file's only one" {
   var visit = Visit([("a.ans", "Hello\x0c"), ("old/tour.ans", tour)])
@@ -559,11 +508,6 @@ test "pages are grouped with files of one page" {
     == ["both.ans p1 +2", "both.ans p2 +1", "cove.ans", "owl-xmas.ans"]
 }
 
-// Returns the title and the first row of the open picture after these keys.
-fn Visit.page_after(edit self, keys: Str) -> (Text, Text) {
-  (@title_after(keys), @rows_after("").0)
-}
-
 test "n and p turn the pages whatever the filter, and one Esc goes back" {
   var visit = Visit([("tour.ans", tour)])
   expect visit.page_after("/rules\r\r") == ("tour.ans, page 2 of 3", "House rules")
@@ -610,14 +554,6 @@ test "n and p are offered only in an open picture whose file has other pages to 
   expect not visit.press(end).contains("n next")
   keys = copy visit.press("\r").trim().lines().last() else ""
   expect keys.contains("n next  p prev") and keys.ends_with("q quit")
-}
-
-// Returns the lines of the list of files after these keys.
-fn Visit.files_after(edit self, keys: Str) -> List<Text> {
-  @press(keys)
-    .lines()
-    .filter_map(row => row.split_text("│").get(1).map(line => copy line.cut_text("┃").0.trim()))
-    .filter(line => line.contains(".ans"))
 }
 
 test "f has a line for each file and page, and Enter opens the one that's chosen" {
@@ -701,10 +637,6 @@ test "the lighthouse sample has a logo, the rules and a login" {
   expect visit.press("p").contains("L I G H T") and visit.press("nn").contains("Login:")
 }
 
-fn Visit.bottom_line_after(edit self, keys: Str) -> Text {
-  copy @press(keys).trim().lines().last() else panic("the screen is empty")
-}
-
 // Returns the name and the text of each file in the folder that the gallery was started from.
 fn saved_files() -> List<(Text, Text)> {
   io.list_names(".").map(name => (copy name, io.read_text("./{name}")))
@@ -717,7 +649,7 @@ test "s saves the open page, and says so until the next key" {
   expect visit.bottom_line_after("s") == "Saved hello.txt"
   expect saved_files() == [("hello.txt", "Hello\n\n  ╔═╗\n")]
   visit.session.resize((80, 30))
-  expect visit.bottom_line_after(each("", "s", "\x1b[<65;5;5M")) == "Saved hello.txt"
+  expect visit.bottom_line_after(each("", "s", wheel_down)) == "Saved hello.txt"
   expect visit.bottom_line_after(each(down, "z", "ff")) == keys
 }
 
