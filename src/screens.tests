@@ -31,8 +31,43 @@ pub fn samples() -> List<(Text, List<u8>)> {
   sample_folder.map(((name, bytes)) => (copy name, copy bytes))
 }
 
+pub fn sample(name: Str) -> List<u8> {
+  (_, bytes) = samples().first_where(found => found.0 == name) else panic("{name} isn't a sample")
+  copy bytes
+}
+
+pub fn both_owls() -> (Text, List<u8>) {
+  ("both.ans", sample("owl-1991.ans") + sample("owl-1994.ans"))
+}
+
+pub fn numbered_lines(count: Size) -> Text {
+  List.filled_by(count, at => "line {at + 1}").join("\n")
+}
+
 // Returns a file whose pages say "frame 1", "frame 2" and so on.
 pub fn film(frames: Size) -> Text { List.filled_by(frames, at => "frame {at + 1}\x0c").join("") }
+
+pub const tour = "Welcome\x1b[2JHouse rules\x1b[2JGoodbye\x1b[2J"
+
+pub fn tour_and_visit() -> List<(Text, Text)> {
+  [
+    ("tour.ans", tour),
+    ("visit.ans", "Welcome\x0cDoor games\x0cWelcome"),
+    ("w.ans", "\x1b[2JWelcome"),
+  ]
+}
+
+pub const owl = "Welcome to the Night Owl\nCall 555-0134\nYour sysop is Ann"
+
+pub fn owl_through_the_years() -> List<(Text, Text)> {
+  [
+    ("1991.ans", owl),
+    ("1993.ans", owl.replace("0134", "0199")),
+    ("1995.ans", "\x1b[1;35m{owl}"),
+    ("copy.ans", owl),
+    ("cove.ans", "Pirate Cove\nNo new users"),
+  ]
+}
 
 pub const logo: List<Text> = [
   "██    ██  ██    ██████  ██    ██  ██████      ████    ██      ██  ██",

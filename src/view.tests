@@ -1,17 +1,16 @@
 // A Session runs the view with no terminal.
-import io
 import random
 import system { FakeDisk }
 import ./likeness { Fingerprint }
-import ./screens { boxed, film, logo, new_text, old_text, samples, under_logo }
+import ./screens {
+  both_owls, boxed, film, logo, new_text, old_text, owl, owl_through_the_years, sample, samples,
+  tour, tour_and_visit, under_logo,
+}
 import ./visits/helpers {
-  Visit, captions, click_on_second_tile, down, end, escape, home, left, page_down, page_up, right,
-  shift_tab, up, wheel_down, wheel_up,
+  Visit, captions, click_on_second_tile, down, end, escape, home, right, shift_tab, up,
 }
 
 with Fs, Disk, FileInfo, FileControl = FakeDisk.new()
-
-fn numbered_lines(count: Size) -> Text { List.filled_by(count, at => "line {at + 1}").join("\n") }
 
 test "a picture that several files draw is shown once, and f lists them" {
   var visit = Visit([("a.ans", "same"), ("b.ans", "other"), ("c.ans", "\x1b[0msame")])
@@ -26,49 +25,6 @@ test "Enter opens the selected picture, and Esc goes back to it" {
   expect visit.press("{end}\r").lines()[1] == "second"
   expect visit.press(escape).contains("2 pictures")
   expect visit.press("\r").lines()[1] == "second"
-}
-
-test "a tall picture scrolls, and stops at its ends" {
-  var visit = Visit([("tall.ans", numbered_lines(60))])
-  expect visit.rows_after("\r{up}") == ("line 1", "line 22")
-  expect visit.rows_after(down) == ("line 2", "line 23")
-  expect visit.rows_after(page_down) == ("line 24", "line 45")
-  expect visit.rows_after("{end}{down}{down}") == ("line 39", "line 60")
-  expect visit.rows_after(up) == ("line 38", "line 59")
-  expect visit.press("").contains("row 38 of 60")
-  expect visit.rows_after("{home}{wheel_down}") == ("line 4", "line 25")
-  expect visit.rows_after(wheel_up) == ("line 1", "line 22")
-}
-
-test "a terminal that grows shows more of the picture" {
-  var visit = Visit([("tall.ans", numbered_lines(60))])
-  _ = visit.press("\r{end}")
-  visit.session.resize((80, 42))
-  expect visit.rows_after("") == ("line 21", "line 60")
-  visit.session.resize((80, 24))
-  expect visit.rows_after("") == ("line 21", "line 42")
-}
-
-test "the title follows a terminal that grows, with no key pressed" {
-  var visit = Visit([("long.ans", numbered_lines(100))])
-  _ = visit.press("\r{end}")
-  visit.session.resize((80, 50))
-  screen = visit.press("")
-  expect screen.contains("row 53 of 100") and screen.lines()[1] == "line 53"
-
-  visit = Visit([("wide.ans", "x".repeat(79))])
-  visit.session.resize((60, 24))
-  expect visit.press("\r{right.repeat(3)}").contains("column 20 of 79")
-  visit.session.resize((80, 24))
-  expect visit.press("").contains("column 1 of 79")
-}
-
-test "all 80 columns fit an ordinary terminal, and a narrow one scrolls sideways" {
-  row = "<{"-".repeat(78)}>"
-  var visit = Visit([("wide.ans", row)])
-  expect visit.rows_after("\r").0 == row
-  visit.session.resize((40, 24))
-  expect visit.rows_after(right.repeat(9)).0 == row[40..]
 }
 
 test "a picture is drawn in the VGA's colors" {
@@ -164,18 +120,6 @@ test "each tile has its own picture's preview, after filtering too" {
 test "an empty folder says so" {
   var visit = Visit([])
   expect visit.press("\rf").contains("This folder has no screens.")
-}
-
-const owl = "Welcome to the Night Owl\nCall 555-0134\nYour sysop is Ann"
-
-fn owl_through_the_years() -> List<(Text, Text)> {
-  [
-    ("1991.ans", owl),
-    ("1993.ans", owl.replace("0134", "0199")),
-    ("1995.ans", "\x1b[1;35m{owl}"),
-    ("copy.ans", owl),
-    ("cove.ans", "Pirate Cove\nNo new users"),
-  ]
 }
 
 // Keys that are pressed at random have pages to turn here too.
@@ -375,16 +319,6 @@ test "whatever is typed, the tiles match the filter, and each has its own percen
   }
 }
 
-const tour = "Welcome\x1b[2JHouse rules\x1b[2JGoodbye\x1b[2J"
-
-fn tour_and_visit() -> Visit {
-  Visit([
-    ("tour.ans", tour),
-    ("visit.ans", "Welcome\x0cDoor games\x0cWelcome"),
-    ("w.ans", "\x1b[2JWelcome"),
-  ])
-}
-
 test "each page is a picture, and the filter works on one at a time" {
   var visit = Visit([("tour.ans", tour)])
   expect visit.press("").contains("3 pictures in 1 file")
@@ -401,7 +335,7 @@ test "each page is a picture, and the filter works on one at a time" {
 }
 
 test "a file counts once, however many of its pages draw a picture" {
-  var visit = tour_and_visit()
+  var visit = Visit(tour_and_visit())
   screen = visit.press("")
   expect screen.contains("4 pictures in 3 files") and screen.contains(" +2")
   visit = Visit([("a.ans", "same\x0csame")])
@@ -425,7 +359,7 @@ test "a page's tile and title give its number, unless it's the file's only one" 
 }
 
 test "a picture goes by its first file and page" {
-  var visit = tour_and_visit()
+  var visit = Visit(tour_and_visit())
   expect visit.captions_after("")
     == ["tour.ans p1 +2", "tour.ans p2", "tour.ans p3", "visit.ans p2"]
   visit = Visit([("a.ans", "Goodbye"), ("tour.ans", tour)])
@@ -454,18 +388,6 @@ test "a long name is cut short before the page number is" {
   expect visit.press("r").lines()[0].contains("…, page 1 of 3")
 }
 
-test "a narrow title drops the picture's size before it drops the row and column" {
-  var visit = Visit([("long.ans", "{numbered_lines(100)}\x0cx")])
-  visit.session.resize((40, 24))
-  expect visit.press("\r{down}").lines()[0] == "long.ans, page 1 of 2    row 2, column 1"
-}
-
-test "the keys don't push the title off a short terminal" {
-  var visit = Visit([("long.ans", numbered_lines(100))])
-  visit.session.resize((20, each(1..=6)))
-  expect visit.press("\r").contains("row 1, column 1")
-}
-
 test "an animation says so, and only its last page is shown and searched" {
   var visit = Visit([("film.ans", film(20))])
   expect visit.press("").contains("20 pictures in 1 file")
@@ -482,15 +404,6 @@ test "so does its line under f, where another file's name is on the tile" {
   var visit = Visit([("a.ans", "frame 1000"), ("film.ans", film(1000))])
   expect visit.captions_after("") == ["a.ans +1"]
   expect visit.press("f").contains("film.ans, last of 1,000 pages")
-}
-
-fn sample(name: Str) -> List<u8> {
-  (_, bytes) = samples().first_where(found => found.0 == name) else panic("{name} isn't a sample")
-  copy bytes
-}
-
-fn both_owls() -> (Text, List<u8>) {
-  ("both.ans", sample("owl-1991.ans") + sample("owl-1994.ans"))
 }
 
 test "pages of one file can be reworkings of each other" {
@@ -520,7 +433,7 @@ test "n and p turn the pages whatever the filter, and one Esc goes back" {
 }
 
 test "they stay with their file through a page that others share, and r acts on that page" {
-  var visit = tour_and_visit()
+  var visit = Visit(tour_and_visit())
   expect visit.page_after("/door\r\rn") == ("visit.ans, page 3 of 3 +2", "Welcome")
   expect visit.title_after("r") == "Reworkings of visit.ans, page 3 of 3"
   _ = visit.press(escape)
@@ -532,16 +445,6 @@ test "they stay with their file through a page that others share, and r acts on 
 test "r lists the reworkings of the page that was turned to" {
   var visit = Visit.of_bytes([both_owls()])
   expect visit.captions_after("\rnr") == ["both.ans p1"]
-}
-
-test "a page starts at its top left, but a turn past the end doesn't move it" {
-  page = "{numbered_lines(60)}{".".repeat(70)}"
-  var visit = Visit([("a.ans", "{page}\x0c{page}")])
-  visit.session.resize((60, 24))
-  expect visit.press("\r{down}{right}p").contains("row 2 of 60, column 9")
-  expect visit.press("n").contains("row 1 of 60, column 1 ")
-  expect visit.press("{down}{right}n").contains("row 2 of 60, column 9")
-  expect visit.press("p").contains("row 1 of 60, column 1 ")
 }
 
 test "n and p are offered only in an open picture whose file has other pages to show" {
@@ -557,7 +460,7 @@ test "n and p are offered only in an open picture whose file has other pages to 
 }
 
 test "f has a line for each file and page, and Enter opens the one that's chosen" {
-  var visit = tour_and_visit()
+  var visit = Visit(tour_and_visit())
   expect visit.files_after("f")
     == ["tour.ans, page 1 of 3", "visit.ans, page 1 of 3", "visit.ans, page 3 of 3", "w.ans"]
   _ = visit.press("{down}{down}{up}")
@@ -570,13 +473,13 @@ test "f has a line for each file and page, and Enter opens the one that's chosen
 }
 
 test "Esc from a file that was chosen goes back to where f was pressed" {
-  var visit = tour_and_visit()
+  var visit = Visit(tour_and_visit())
   expect visit.title_after("\rf{end}\r") == "w.ans +2" and not visit.press("").contains("n next")
   expect visit.title_after(escape) == "tour.ans, page 1 of 3 +2"
 }
 
 test "the pages don't turn under the list of files" {
-  var visit = tour_and_visit()
+  var visit = Visit(tour_and_visit())
   expect visit.title_after("\rfnf") == "tour.ans, page 1 of 3 +2"
 }
 
@@ -635,155 +538,4 @@ test "the lighthouse sample has a logo, the rules and a login" {
   var visit = Visit.of_bytes(samples())
   expect visit.title_after("/rules\r\r") == "lighthouse.ans, page 2 of 3"
   expect visit.press("p").contains("L I G H T") and visit.press("nn").contains("Login:")
-}
-
-// Returns the name and the text of each file in the folder that the gallery was started from.
-fn saved_files() -> List<(Text, Text)> {
-  io.list_names(".").map(name => (copy name, io.read_text("./{name}")))
-}
-
-test "s saves the open page, and says so until the next key" {
-  hello = concat(["\x1b[1;31mHello\x1b[3;3H", [0xc9, 0xcd, 0xbb]])
-  var visit = Visit.of_bytes([("hello.ans", hello)])
-  keys = visit.bottom_line_after("\r")
-  expect visit.bottom_line_after("s") == "Saved hello.txt"
-  expect saved_files() == [("hello.txt", "Hello\n\n  ╔═╗\n")]
-  visit.session.resize((80, 30))
-  expect visit.bottom_line_after(each("", "s", wheel_down)) == "Saved hello.txt"
-  expect visit.bottom_line_after(each(down, "z", "ff")) == keys
-}
-
-test "it saves the page that was turned to, or an animation's last" {
-  var visit = Visit([("1994/tour.ans", "Welcome\x0cHouse rules\x0cGoodbye")])
-  expect visit.bottom_line_after("\rns") == "Saved tour-p2.txt"
-  expect saved_files() == [("tour-p2.txt", "House rules\n")]
-  visit = Visit([("film.ans", film(21))])
-  expect visit.bottom_line_after("\rs") == "Saved film-p21.txt"
-  expect io.read_text("film-p21.txt") == "frame 21\n"
-}
-
-test "it leaves out what can't be seen, and a picture with no characters gives an empty file" {
-  var visit = Visit([
-    ("WELCOME", "secret\r\x1b[KHi\x1b[8mxx\x1b[0myou\x1b[44m\x1b[K\r\n\x1b[K"),
-    ("blue.v2.ANS", "\x1b[44m\x1b[2J"),
-  ])
-
-  for keys in ["\rs", escape, right, "\rs"] { _ = visit.press(keys) }
-  expect saved_files() == [("WELCOME.txt", "Hi  you\n"), ("blue.v2.txt", "")]
-}
-
-test "s saves nothing from the front page, a filter, the reworkings or the list of files" {
-  var visit = Visit([("a.ans", owl), ("b.ans", "\x1b[35m{owl}")])
-  expect not visit.press(each("", "/", "\rr", "\rf")).contains("s save")
-  expect not visit.press("s").contains("aved") and saved_files() == []
-  expect visit.state.filter.typed == if visit.state.is_typing { "s" } else { "" }
-}
-
-test "the text is named for the file in the title" {
-  var visit = Visit([("a.ans", "Owl"), ("b.ans", "Owl")])
-  expect visit.bottom_line_after("sf{down}\rs") == "Saved b.txt"
-  expect saved_files() == [("b.txt", "Owl\n")]
-}
-
-test "the whole page is saved however it's scrolled, and the view stays" {
-  var visit = Visit([("long.ans", numbered_lines(100))])
-  expect visit.rows_after("\r{end}s") == ("line 79", "line 100")
-  expect saved_files() == [("long.txt", "{numbered_lines(100)}\n")]
-}
-
-test "on a narrow terminal, the last row stays in view during a save and after it" {
-  (columns, more) = each((40, ""), (70, "\x0cx"))
-  var visit = Visit([("long.ans", numbered_lines(100) + more)])
-  visit.session.resize((columns, 24))
-  for keys in ["\r{end}", "s", "x"] {
-    screen = visit.press(keys)
-    expect screen.contains("row 80 of 100")
-    expect screen.lines()[1] == "line 80" and screen.lines()[21] == "line 100"
-    expect screen.contains("s save") == (keys != "s")
-  }
-}
-
-test "a picture of more than 10,000 rows isn't saved" {
-  var visit = Visit([("tall.ans", "\x1b[10001;1Hx")])
-  expect visit.bottom_line_after("\rs") == "Not saved: the picture is more than 10,000 rows tall"
-  expect saved_files() == []
-  visit = Visit([("tall.ans", "\x1b[10000;1Hx")])
-  expect visit.bottom_line_after("\rs") == "Saved tall.txt"
-}
-
-test "a save that fails says why, however long the name, and the gallery carries on" {
-  stem = "hello".repeat(each(1, 30))
-  io.make_folders("./{stem}.txt")
-  var visit = Visit([("{stem}.ans", "Hello")])
-  expect visit.bottom_line_after("\rs").starts_with("Not saved: it's a folder (hello")
-  expect Fs.files.is_empty() and visit.press(escape).starts_with("Bulletin Board")
-}
-
-test "an open picture offers s, and all of its keys fit an ordinary terminal" {
-  var visit = Visit([("tour.ans", tour)])
-  expect visit.bottom_line_after("\r")
-    == "n next  p prev  down scroll  s save  r reworkings  f files  escape back  q quit"
-}
-
-// No two parts of this picture look alike.
-fn scrambled_rows(edit rng: random.Rng) -> List<Text> {
-  List.filled_by(60, _ => List.filled_by(79, _ => 'a' + u8(rng.below(26))).utf8_lossy())
-}
-
-fn number_after(word: Str, title: Str) -> Int {
-  rest = title.cut_text("{word} ").1 else panic("there's no {word} in {title}")
-  rest.cut(' ').0.trim_suffix(",").to_int() else panic("the {word} is cut short in {title}")
-}
-
-const scroll_keys = [up, down, left, right, page_up, page_down, home, end, wheel_up, wheel_down]
-
-test "whatever is pressed or resized, the title gives the first row and column in view" (
-  seed: u64,
-) {
-  set_time_limit(120s)
-  var rng = random.new(seed), columns = 80
-  rows = scrambled_rows(edit rng)
-  var visit = Visit([("a.ans", "{rows.join("\n")}\x0c".repeat(1 + rng.below(2)))])
-  _ = visit.press("\r")
-  for _ in 0..20 {
-    match rng.below(4) {
-      0 => {
-        columns = 33 + rng.below(60)
-        visit.session.resize((columns, 6 + rng.below(64)))
-      }
-      1 => visit.session.send_keys(["s", "x", "n", "p", "ff"][rng.below(5)])
-      else => visit.session.send_keys(scroll_keys[rng.below(scroll_keys.size)])
-    }
-
-    screen = visit.frame().text()
-    [title, first, ..] = screen.lines() else panic("the screen has no picture")
-    (row, column) = (number_after("row", title), number_after("column", title))
-    expect first == rows[row - 1][column - 1..].first_bytes(columns)
-  }
-}
-
-// Two visitors scroll alike, but one of them also saves, and looks at files and reworkings.
-test "a message or a list that has come and gone makes no difference to the view" (seed: u64) {
-  set_time_limit(120s)
-  var rng = random.new(seed)
-  source = "{scrambled_rows(edit rng).join("\n")}\x0c".repeat(1 + rng.below(2))
-  var plain = Visit([("a.ans", source)]), busy = Visit([("a.ans", source)])
-  if rng.below(2) == 0 { Fs.free_bytes = 0 }
-  size = (20 + rng.below(70), 8 + rng.below(30))
-  plain.session.resize(size)
-  busy.session.resize(size)
-  expect busy.press("\r") == plain.press("\r")
-  for _ in 0..12 {
-    if rng.below(3) == 0 { expect busy.press("ff") == plain.press("") }
-    if rng.below(3) == 0 {
-      _ = busy.press(["r", "f\r"][rng.below(2)])
-      expect busy.press(escape) == plain.press("")
-    }
-
-    if rng.below(2) == 0 { expect busy.press("s").lines()[size.1 - 1].contains("aved") }
-
-    // The wheel leaves the message there, and x takes it away.
-    keys = "{scroll_keys[rng.below(scroll_keys.size)]}x"
-    expect busy.press(keys) == plain.press(keys)
-  }
 }
