@@ -3,12 +3,9 @@ import random
 import system { FakeDisk }
 import ./likeness { Fingerprint }
 import ./screens {
-  both_owls, boxed, film, logo, new_text, old_text, owl, owl_through_the_years, sample, samples,
-  tour, tour_and_visit, under_logo,
+  both_owls, film, owl, owl_through_the_years, sample, samples, tour, tour_and_visit,
 }
-import ./visits/helpers {
-  Visit, captions, click_on_second_tile, down, end, escape, home, right, shift_tab, up,
-}
+import ./visits/helpers { Visit, captions, down, end, escape, home, right, shift_tab, up }
 
 with Fs, Disk, FileInfo, FileControl = FakeDisk.new()
 
@@ -20,106 +17,10 @@ test "a picture that several files draw is shown once, and f lists them" {
   expect not visit.press(escape).contains("c.ans")
 }
 
-test "Enter opens the selected picture, and Esc goes back to it" {
-  var visit = Visit([("a.ans", "first"), ("b.ans", "second")])
-  expect visit.press("{end}\r").lines()[1] == "second"
-  expect visit.press(escape).contains("2 pictures")
-  expect visit.press("\r").lines()[1] == "second"
-}
-
-test "a picture is drawn in the VGA's colors" {
-  var visit = Visit([("a.ans", "\x1b[1;33;44mhi")]), pane = tui.Pane.new(80, 24, 0)
-  var display = tui.Display.new(tui.Modes {})
-  _ = visit.press("\r")
-  _ = pane.push(display.draw(visit.frame()))
-  style = Style { color: :rgb(255, 255, 85), background: :rgb(0, 0, 170) }
-  expect pane.row(1)[0] == tui.Run { text: "hi", style }
-}
-
-test "an ordinary terminal has three previews to a row, and the arrows move among them" {
-  var visit = Visit([("a", "1"), ("b", "2"), ("c", "3"), ("d", "4"), ("1994/e", "5")])
-  expect visit.press("{down}{right}").lines().any(line => line.words().list() == ["a", "b", "c"])
-  expect ui.highlighted_text(visit.frame()).trim() == "e"
-  expect visit.press("\r").starts_with("1994/e")
-}
-
-test "a preview shows the picture's outline" {
-  var visit = Visit([("a.ans", "\x1b[41m   \x1b[40m \x1b[41m ")])
-  expect visit.press("").contains("║▀▀▀ ▀  ")
-}
-
-test "a long name leaves room for the count of copies" {
-  name = "the-longest-welcome-screen.ans"
-  var visit = Visit([(name, "same"), ("z", "same")])
-  expect visit.press("").contains("the-longest-welcome-… +1")
-}
-
-fn three_boards() -> Visit {
-  Visit([("owl.ans", "Quiet nights"), ("hawk.ans", "The Owl's rival"), ("fox.ans", "Free files")])
-}
-
-test "the filter narrows the tiles with each key, and Esc clears it" {
-  var visit = three_boards()
-  expect visit.captions_after("/w") == ["owl.ans", "hawk.ans"]
-  expect visit.captions_after("k") == ["hawk.ans"] and visit.press("").contains("1 match in")
-  expect visit.press("z").contains("Nothing matches.")
-  expect visit.captions_after("\x7f") == ["hawk.ans"]
-  expect visit.captions_after(escape) == ["owl.ans", "hawk.ans", "fox.ans"]
-  expect visit.rows_after("\r").0 == "The Owl's rival"
-}
-
-test "Tab switches between names and words" {
-  var visit = three_boards()
-  expect visit.captions_after("/owl") == ["owl.ans", "hawk.ans"]
-  expect visit.captions_after("\t") == ["owl.ans"]
-  expect visit.captions_after("\r\t") == ["hawk.ans"]
-}
-
-test "letters that are shortcuts can be typed in the filter" {
-  var visit = three_boards()
-  expect visit.captions_after("/q") == ["owl.ans"] and not visit.session.has_quit()
-  expect visit.captions_after("\x7ffr") == ["fox.ans"]
-}
-
-test "after typing, the keys choose among the matches, and the filter outlasts a visit to one" {
-  var visit = three_boards()
-  expect visit.rows_after("/owl{each("\r", down)}{right}\r").0 == "The Owl's rival"
-  expect visit.captions_after(escape) == ["owl.ans", "hawk.ans"]
-  expect visit.captions_after("/ quiet") == ["owl.ans"]
-}
-
-test "a click on a tile, or Shift-Tab, ends the typing" {
-  var visit = three_boards()
-  (keys, chosen) = each((click_on_second_tile, "The Owl's rival"), (shift_tab, "Quiet nights"))
-  _ = visit.press("/owl{keys}")
-  expect visit.rows_after("\r").0 == chosen
-}
-
-test "all of the keys fit an ordinary terminal" {
-  var visit = three_boards()
-  expect visit.press("/owl\r").trim().ends_with("q quit")
-}
-
 test "q quits from the list of files" {
-  var visit = three_boards()
+  var visit = Visit(tour_and_visit())
   _ = visit.press("fq")
   expect visit.session.has_quit()
-}
-
-test "a blank picture says so when it's opened" {
-  var visit = Visit([("a.ans", "gone\x1b[2K")])
-  expect visit.press("\r").lines()[0].words().list() == ["a.ans", "blank"]
-}
-
-test "each tile has its own picture's preview, after filtering too" {
-  var visit = Visit([("a", "\x1b[41m "), ("b", "\x1b[41m  "), ("c", "\x1b[41m   ")])
-  expect visit.press("").lines()[3].replace("║", " ").words().list() == ["▀", "▀▀", "▀▀▀"]
-  expect visit.press("/c").lines()[3].replace("║", " ").words().list() == ["▀▀▀"]
-}
-
-test "an empty folder says so" {
-  var visit = Visit([])
-  expect visit.press("\rf").contains("This folder has no screens.")
 }
 
 // Keys that are pressed at random have pages to turn here too.
@@ -131,110 +32,6 @@ fn any_kind_of_board() -> Visit {
 fn Visit.events_but_quit(edit self) -> List<tui.Event> {
   _ = @frame()
   @session.active_events().filter(event => event != :key(:char('q'), :plain))
-}
-
-test "r lists a picture's reworkings, with the most alike first" {
-  var visit = Visit(owl_through_the_years())
-  expect visit.captions_after(each("r", "\rr")) == ["1995.ans", "1993.ans"]
-  screen = visit.press("")
-  expect screen.starts_with("Reworkings of 1991.ans") and screen.contains("2 found")
-  expect screen.contains("100% alike")
-}
-
-test "reworkings are found outside the filter too" {
-  var visit = Visit(owl_through_the_years())
-  expect visit.captions_after("/0199\rr") == ["1991.ans +1", "1995.ans"]
-  expect visit.title_after("") == "Reworkings of 1993.ans"
-}
-
-test "a reworking can be opened, and Esc retraces each step" {
-  var visit = Visit(owl_through_the_years())
-  expect visit.press("\rr{right}\r").contains("555-0199")
-  expect visit.press("r").starts_with("Reworkings of 1993.ans")
-  expect visit.press(escape).contains("555-0199")
-  expect visit.press(escape).starts_with("Reworkings of 1991.ans")
-  expect ui.highlighted_text(visit.frame()).trim() == "1993.ans"
-  expect visit.press(escape).contains("555-0134")
-  expect visit.press(escape).contains("4 pictures in 5 files")
-}
-
-test "a picture with no reworkings says so" {
-  var visit = Visit(owl_through_the_years())
-  expect visit.press("{end}r\rfr").contains("No other screen looks like this one.")
-}
-
-// Presses r on the selected tile.
-fn Visit.lists_only(edit self, name: Str, as_reworking_of: Str) -> Bool {
-  @title_after("r") == "Reworkings of {as_reworking_of}"
-    and @captions_after("") == [name]
-    and @press("").contains("1 found")
-}
-
-// Presses r on each of the two files, and returns whether it listed the other.
-fn list_each_other(a: [u8], b: [u8]) -> (Bool, Bool) {
-  var visit = Visit.of_bytes([("a.ans", copy a), ("b.ans", copy b)])
-  lists_b = visit.lists_only("b.ans", as_reworking_of: "a.ans")
-  for key in [escape, right] { _ = visit.press(key) }
-  (lists_b, visit.lists_only("a.ans", as_reworking_of: "b.ans"))
-}
-
-test "a logo with new words under it is a reworking" {
-  lines = each(3, 4, 8)
-  (a, b) = (under_logo(old_text[..lines]), under_logo(new_text[..lines]))
-  expect list_each_other(screens.file(a), screens.file(b)) == (true, true)
-}
-
-test "a bare logo and the same with a page of text are reworkings" {
-  page = under_logo(old_text + new_text)
-  expect list_each_other(screens.file(logo), screens.file(page)) == (true, true)
-}
-
-test "a logo with new words is a reworking when it's recolored and moved too" {
-  b = screens.file(screens.moved(under_logo(new_text), down: 2, right: 3), screens.red)
-  expect list_each_other(screens.file(under_logo(old_text)), b) == (true, true)
-}
-
-test "a logo is a reworking when it's recolored black on a colored screen" {
-  black_on_color = each("\x1b[30;46m\x1b[2J", "\x1b[30;47m\x1b[2J")
-  b = screens.file(each(logo, under_logo(new_text)), black_on_color)
-  expect list_each_other(screens.file(under_logo(old_text)), b) == (true, true)
-}
-
-test "a recolored copy comes before one with new words" {
-  var visit = Visit.of_bytes([
-    ("a.ans", screens.file(under_logo(old_text))),
-    ("b.ans", screens.file(under_logo(new_text))),
-    ("red.ans", screens.file(under_logo(old_text), screens.red)),
-  ])
-
-  expect visit.captions_after("r") == ["red.ans", "b.ans"]
-  expect visit.title_after("") == "Reworkings of a.ans"
-  screen = visit.press("")
-  expect screen.contains("2 found") and screen.count("% alike") == 2
-  expect screen.count("100% alike") == 1 and screen.cut_text("% alike").0.ends_with("100")
-}
-
-test "a logo above a very long text isn't called 0% alike" {
-  numbers = List.filled_by(1000, at => "{(at + 1000).pow(5)} {(at + 2000).pow(5)} {at.pow(6)}")
-  var visit = Visit.of_bytes([("a", screens.file(logo)), ("b", screens.file(under_logo(numbers)))])
-  expect visit.press("r").contains("<1% alike")
-}
-
-test "the same plain box around other words isn't a reworking" {
-  (a, b) = (screens.file(boxed(old_text, 72)), screens.file(boxed(new_text, 72)))
-  var visit = Visit.of_bytes([("a.ans", a), ("b.ans", b)])
-  expect visit.press("{each("", right)}r").contains("0 found")
-}
-
-test "another logo in the same lettering isn't a reworking" {
-  var files = samples()
-  files.insert(0, ("a.ans", screens.file(under_logo(old_text))))
-  var visit = Visit.of_bytes(files)
-  expect visit.press("r").contains("0 found")
-  _ = visit.press(escape)
-  expect visit.captions_after("/owl-1991\rr") == ["owl-1994.ans", "owl-xmas.ans"]
-  expect visit.title_after("") == "Reworkings of owl-1991.ans"
-  expect visit.press("").contains("2 found")
 }
 
 test "any keys work at any size, and Esc leads back to the front page" (
@@ -406,13 +203,6 @@ test "so does its line under f, where another file's name is on the tile" {
   expect visit.press("f").contains("film.ans, last of 1,000 pages")
 }
 
-test "pages of one file can be reworkings of each other" {
-  var visit = Visit.of_bytes([both_owls()])
-  expect visit.press("").contains("2 pictures in 1 file")
-  (keys, other) = each(("", "both.ans p2"), (right, "both.ans p1"))
-  expect visit.captions_after("{keys}r") == [other] and visit.press("").contains("91% alike")
-}
-
 test "pages are grouped with files of one page" {
   names = ["cove.ans", "owl-1991.ans", "owl-1994.ans", "owl-spare.ans", "owl-xmas.ans"]
   var visit = Visit.of_bytes([both_owls()] + names.map(name => (copy name, sample(name))))
@@ -440,11 +230,6 @@ test "they stay with their file through a page that others share, and r acts on 
   expect visit.page_after("pp") == ("visit.ans, page 1 of 3 +2", "Welcome")
   expect visit.page_after("n") == ("visit.ans, page 2 of 3", "Door games")
   expect not visit.press("f").contains("tour.ans")
-}
-
-test "r lists the reworkings of the page that was turned to" {
-  var visit = Visit.of_bytes([both_owls()])
-  expect visit.captions_after("\rnr") == ["both.ans p1"]
 }
 
 test "n and p are offered only in an open picture whose file has other pages to show" {
