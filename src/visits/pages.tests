@@ -1,120 +1,10 @@
-// A Session runs the view with no terminal.
+// Files with several pages: their tiles and titles, and turning them with n and p.
 import random
 import system { FakeDisk }
-import ./likeness { Fingerprint }
-import ./screens {
-  both_owls, film, owl, owl_through_the_years, sample, samples, tour, tour_and_visit,
-}
-import ./visits/helpers { Visit, captions, down, end, escape, home, right, shift_tab, up }
+import ../screens { both_owls, film, sample, samples, tour, tour_and_visit }
+import ./helpers { Visit, down, end, escape, home, right }
 
 with Fs, Disk, FileInfo, FileControl = FakeDisk.new()
-
-test "a picture that several files draw is shown once, and f lists them" {
-  var visit = Visit([("a.ans", "same"), ("b.ans", "other"), ("c.ans", "\x1b[0msame")])
-  screen = visit.press("")
-  expect screen.contains("2 pictures in 3 files") and screen.contains("a.ans +1")
-  expect not screen.contains("c.ans") and visit.press("f").contains("c.ans")
-  expect not visit.press(escape).contains("c.ans")
-}
-
-test "q quits from the list of files" {
-  var visit = Visit(tour_and_visit())
-  _ = visit.press("fq")
-  expect visit.session.has_quit()
-}
-
-// Keys that are pressed at random have pages to turn here too.
-fn any_kind_of_board() -> Visit {
-  Visit(owl_through_the_years() + [("tour.ans", "{owl}\x0cHouse rules\x0c{owl}")])
-}
-
-// Returns the keys and clicks that the screen now responds to, except for q.
-fn Visit.events_but_quit(edit self) -> List<tui.Event> {
-  _ = @frame()
-  @session.active_events().filter(event => event != :key(:char('q'), :plain))
-}
-
-test "any keys work at any size, and Esc leads back to the front page" (
-  choices: List<u8>,
-  columns: u8,
-  rows: u8,
-) {
-  var visit = any_kind_of_board()
-  visit.session.resize((columns % 100, rows % 30))
-  for choice in choices.first_items(30) {
-    events = visit.events_but_quit()
-    visit.session.send_event(events[choice % events.size])
-  }
-
-  _ = visit.frame()
-  for _ in 0..visit.state.places.size + 2 { _ = visit.press(escape) }
-  visit.session.resize((80, 24))
-  expect visit.captions_after("").has("cove.ans") and visit.state.places.is_empty()
-}
-
-test "whatever is pressed or clicked, q then quits or is typed into the filter" (seed: u64) {
-  var rng = random.new(seed), visit = any_kind_of_board()
-  for _ in 0..1 + rng.below(12) {
-    events = visit.events_but_quit()
-    match rng.below(6) {
-      0 => visit.session.send_keys("/")
-      1 => visit.session.send_keys(shift_tab)
-      else => visit.session.send_event(events[rng.below(events.size)])
-    }
-  }
-
-  screen = visit.press("q")
-  expect visit.session.has_quit() != (screen.contains("Filter:") and screen.lines()[1].has('q'))
-}
-
-// The first four are reworkings of one another, with different percentages.
-const boards: List<(Text, Text)> = [
-  ("ox.ans", "Welcome to the Night Owl\nCall 555-0134\nYour sysop is Ann"),
-  ("wx.ans", "Welcome to the Night Owl\nCall 555-0199\nYour sysop is Ann"),
-  ("ow.ans", "Welcome to the Night Fox\nCall 555-0134\nYour sysop is Ann, who is away"),
-  ("xo.ans", "Welcome to the Night Owl\nCall 555-0134\nYour sysop is Max"),
-  ("cove.ans", "Pirate Cove\nNo new users"),
-]
-
-// Returns the names that should be under this filter bar. Only o, w, x and / get typed into it.
-fn names_for_filter(bar: Str) -> List<Text> {
-  words = bar.words().list()[1..].filter(word => word.bytes.all(byte => "owx/".has(byte)))
-  boards
-    .filter(((name, text)) => words.all(word => {
-      is_in_name = not bar.ends_with("words only") and name.contains(word)
-      is_in_name or (not bar.ends_with("names only") and text.lower_ascii().contains(word))
-    }))
-    .map(((name, _)) => copy name)
-}
-
-fn board_fingerprint(name: Str) -> Fingerprint {
-  (_, text) = boards.first_where(board => board.0 == name) else panic("{name} isn't a board")
-  Fingerprint.new(screens.picture_of(text))
-}
-
-test "whatever is typed, the tiles match the filter, and each has its own percentage" (seed: u64) {
-  var rng = random.new(seed), visit = Visit(boards)
-  keys = ["/", "/", "o", "w", "x", " ", "\x7f", "\x15", "\t", "\r", "\r", down, right, escape]
-  for _ in 0..40 {
-    key = if not visit.state.is_typing and rng.below(4) == 0 {
-      "r"
-    } else {
-      keys[rng.below(keys.size)]
-    }
-
-    screen = visit.press(key)
-    names = captions(screen)
-    if screen.starts_with("Bulletin Board") {
-      expect names == names_for_filter(screen.lines()[1])
-    } else if visit.title_after("").strip_prefix("Reworkings of ") is some(original) {
-      fingerprint = board_fingerprint(original)
-      shares = names.map(name => "{likeness.between(fingerprint, board_fingerprint(name))}%")
-      expect shares.size == if original == "cove.ans" { 0 } else { 3 }
-      unframed = screen.replace("═", " ")
-      expect unframed.words().filter(word => word.ends_with("%")).map(share => copy share) == shares
-    }
-  }
-}
 
 test "each page is a picture, and the filter works on one at a time" {
   var visit = Visit([("tour.ans", tour)])
@@ -197,12 +87,6 @@ test "an animation says so, and only its last page is shown and searched" {
   expect visit.press("/{each("20", "last")}").contains("0 matches")
 }
 
-test "so does its line under f, where another file's name is on the tile" {
-  var visit = Visit([("a.ans", "frame 1000"), ("film.ans", film(1000))])
-  expect visit.captions_after("") == ["a.ans +1"]
-  expect visit.press("f").contains("film.ans, last of 1,000 pages")
-}
-
 test "pages are grouped with files of one page" {
   names = ["cove.ans", "owl-1991.ans", "owl-1994.ans", "owl-spare.ans", "owl-xmas.ans"]
   var visit = Visit.of_bytes([both_owls()] + names.map(name => (copy name, sample(name))))
@@ -244,34 +128,10 @@ test "n and p are offered only in an open picture whose file has other pages to 
   expect keys.contains("n next  p prev") and keys.ends_with("q quit")
 }
 
-test "f has a line for each file and page, and Enter opens the one that's chosen" {
-  var visit = Visit(tour_and_visit())
-  expect visit.files_after("f")
-    == ["tour.ans, page 1 of 3", "visit.ans, page 1 of 3", "visit.ans, page 3 of 3", "w.ans"]
-  _ = visit.press("{down}{down}{up}")
-  expect ui.highlighted_text(visit.frame()).contains("visit.ans, page 1 of 3")
-  expect visit.page_after("\r") == ("visit.ans, page 1 of 3 +2", "Welcome")
-  expect visit.page_after("n") == ("visit.ans, page 2 of 3", "Door games")
-  expect visit.page_after("n") == ("visit.ans, page 3 of 3 +2", "Welcome")
-  expect visit.page_after("p") == ("visit.ans, page 2 of 3", "Door games")
-  expect visit.files_after(escape) == [] and visit.press("").contains("4 pictures in 3 files")
-}
-
-test "Esc from a file that was chosen goes back to where f was pressed" {
-  var visit = Visit(tour_and_visit())
-  expect visit.title_after("\rf{end}\r") == "w.ans +2" and not visit.press("").contains("n next")
-  expect visit.title_after(escape) == "tour.ans, page 1 of 3 +2"
-}
-
-test "the pages don't turn under the list of files" {
-  var visit = Visit(tour_and_visit())
-  expect visit.title_after("\rfnf") == "tour.ans, page 1 of 3 +2"
-}
-
-test "a long list of files scrolls to its end" {
-  var visit = Visit.of_bytes(List.filled_by(40, at => ("{at}.ans", copy "a\x0ca".bytes)))
-  expect visit.files_after("f{down.repeat(79)}").last() == "39.ans, page 2 of 2"
-  expect visit.title_after("\r") == "39.ans, page 2 of 2 +39"
+test "the lighthouse sample has a logo, the rules and a login" {
+  var visit = Visit.of_bytes(samples())
+  expect visit.title_after("/rules\r\r") == "lighthouse.ans, page 2 of 3"
+  expect visit.press("p").contains("L I G H T") and visit.press("nn").contains("Login:")
 }
 
 // The files share a few pages, and some are animations. Every line under every tile is opened.
@@ -317,10 +177,4 @@ test "every page is listed once, and n and p lead from it through just its own f
   // The tiles are in order of their first pages, and so are the lines under each.
   all = expected.flat_map(pages => copy pages)
   expect reached == all.sorted_by(page => all.find_where(first => first.1 == page.1) else 0)
-}
-
-test "the lighthouse sample has a logo, the rules and a login" {
-  var visit = Visit.of_bytes(samples())
-  expect visit.title_after("/rules\r\r") == "lighthouse.ans, page 2 of 3"
-  expect visit.press("p").contains("L I G H T") and visit.press("nn").contains("Login:")
 }
