@@ -23,7 +23,7 @@ test "a stray code takes only its own line, even if a later one has a bell" {
   expect draw(source) == draw(source.replace("\x07", ""))
 }
 
-test "a whole code takes all of its lines" {
+test "a string that's closed is skipped with all of its lines" {
   expect rows_of(each("\x1b]0;title\x07Hi", "\x1bPq#0\r\n~~\x1b\\Hi")) == ["Hi"]
 }
 
@@ -37,7 +37,7 @@ test "a full row wraps at once, unless wrapping is off" {
   expect rows_of("\x1b[=7labcde\x1b[=7hfg", columns: 4) == ["abcf", "g"]
 }
 
-test "erasing a line or the screen" {
+test "each code erases just its part of the line or the screen" {
   start = "abc\ndef\nghi\x1b[2;2H"
   expect rows_of("{start}\x1b[K") == ["abc", "d", "ghi"]
   expect rows_of("{start}\x1b[1K") == ["abc", "  f", "ghi"]
@@ -63,7 +63,7 @@ test "each kind of clear ends a page" {
   expect words_by_page("{clear}One{clear}{clear}One") == ["One", "One"]
 }
 
-test "other ways of erasing don't" {
+test "erasing that isn't a clear doesn't end a page" {
   erase = each("\x1b[1J", "\x1b[H\x1b[2K", "\x1b[1;2H\x1b[J", "\x1b[2H\x1b[J", "\x1b[H\x1b[3J")
   expect words_by_page(" \nOne{erase}\x1b[2HTwo") == ["Two"]
 }
@@ -74,7 +74,7 @@ test "what a clear leaves isn't a page, and its color carries on" {
   expect words_by_page("\x1b[44m\x0c\x1b[41m\x0c \x1b[K\x1b[0m\x0cOne") == ["One"]
 }
 
-test "modes carry on too" {
+test "wrapping and bright backgrounds carry on across a clear" {
   expect draw("\x1b[=7l\x1b[?33h\x1b[5mfirst\x0cabcde", Mode { columns: 4 }).shown[1]
     == last_page(draw("\x1b[100m\x1b[2Jabce", Mode { columns: 4 }))
 }
@@ -95,7 +95,7 @@ test "bright backgrounds come from the mode or from a code" {
   expect draw(source) != draw("\x1b[?33h{source}")
 }
 
-test "a jump far down the page takes no room" {
+test "a jump far down the canvas takes no room" {
   drawn = last_page(draw("top{"\x1b[65535B".repeat(40_000)}bottom\r\x1b[J"))
   expect drawn.text() == "top" and drawn.lines.size == 1
   expect last_page(draw("{"\x1b[65535B".repeat(40_000)}x")).height() == 1 << 31
@@ -108,12 +108,12 @@ test "a file may use 10,000 rows, whether it writes on them or erases them" {
   expect draw(row.repeat(10_001), Mode { columns: 2 }) fails TooLarge {}
 }
 
-test "rows that it wraps onto count too" {
+test "rows that a file wraps onto count toward its limit" {
   expect draw("\x00".repeat(10_000), Mode { columns: 1 }) succeeds
   expect draw("\x00".repeat(10_001), Mode { columns: 1 }) fails TooLarge {}
 }
 
-test "rows that were cleared away don't count" {
+test "rows that were cleared away don't count toward a file's limit" {
   expect last_page(draw("{"x\n".repeat(6000)}\x1b[2J".repeat(2) + "last")).text() == "last"
 }
 

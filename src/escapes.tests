@@ -18,7 +18,7 @@ test "a huge number counts as the largest" {
   expect commands("\x1b[99999999999999999999999B") == [:move_by(0, 65_535)]
 }
 
-test "attributes, erasing and modes" {
+test "the codes for attributes, erasing and modes are read as their commands" {
   expect commands("\x1b[m\x1b[1;;44m") == [:set_attributes([0]), :set_attributes([1, 0, 44])]
   expect commands("\x1b[K\x1b[1J\x1b[3J") == [:erase_line(:from_cursor), :erase_screen(:to_cursor)]
   expect commands("\x1b[=7l\x1b[?33h") == [:set_wrapping(false), :set_bright_backgrounds(true)]

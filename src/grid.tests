@@ -10,7 +10,7 @@ fn grid_of(lines: [(Row, Str)]) -> Grid {
   Grid.new(rows)
 }
 
-test "a color that can't be seen makes no difference" {
+test "a color that can't be seen makes no difference to a cell" {
   expect Cell.new(' ', red, blue) == Cell.new(0xff, gray, blue)
   expect Cell.new('x', blue, blue) == Cell.new(' ', red, blue)
   expect Cell.new(cp437.full_block, red, blue) == Cell.new(cp437.full_block, red, black)
@@ -18,7 +18,7 @@ test "a color that can't be seen makes no difference" {
   expect Cell.new(cp437.full_block, black, black) == blank
 }
 
-test "a color that can be seen does" {
+test "a color that can be seen makes another cell" {
   expect Cell.new(' ', red, blue) != blank
   expect Cell.new('x', red, black) != Cell.new('x', gray, black)
   expect Cell.new(cp437.full_block, red, red) != Cell.new(cp437.full_block, blue, red)

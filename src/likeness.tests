@@ -24,13 +24,13 @@ fn art(seed: u64, paints: [Str]) -> List<Text> {
 
 const shades = [" ", "#", "=", ":"]
 
-test "new colors make no difference" {
+test "new colors make no difference to likeness" {
   seed = u64(each(0..5))
   recolored = art(seed, [" ", "\x1b[1;31m#", "\x1b[32m=", "\x1b[35m:"])
   expect likeness(art(seed, shades).join("\n"), recolored.join("\n")) == 100
 }
 
-test "nor does moving the picture" {
+test "moving a picture makes no difference to likeness" {
   rows = art(u64(each(0..5)), shades)
   expect likeness(rows.join("\n"), "\n\n\n" + rows.map(row => "       {row}").join("\n")) == 100
 }

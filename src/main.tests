@@ -54,17 +54,17 @@ test "the terminal is put back after SIGTERM" {
   expect Terminal.mode is :normal and Signals.exit_signal == :term
 }
 
-test "it says so if there's no terminal" {
+test "the gallery says so if there's no terminal" {
   Terminal.attached = false
   expect main() == 1 and Log.lines.any(line => line.contains("can't use the terminal"))
 }
 
-test "it says so if there's no such folder" {
+test "the gallery says so if there's no such folder" {
   Env.arguments = ["nowhere"]
   expect main() == 1 and Log.lines == [`gallery: "nowhere": no such file or folder`]
 }
 
-test "it needs a folder" {
+test "the gallery doesn't start without a folder" {
   Env.arguments = []
   expect main() == 2
 }
@@ -146,7 +146,7 @@ test "a file that's too large to be a screen is reported, and the rest is shown"
   expect Stderr.bytes.starts_with("gallery: left out \"art/disk.img\": ")
 }
 
-test "so is a small file that would draw an enormous picture" {
+test "a small file that would draw an enormous picture is reported, and the rest is shown" {
   run_as_written()
   Fs.write_file("art/stripes.ans", "\x1b[44m{"\x1b[K\n\n".repeat(10_001)}")
   contents = folder.load("art")
@@ -358,7 +358,7 @@ test "no drawn file or name gives orders to the terminal, on any page" (
   }
 }
 
-test "nor does the name of a folder that can't be read" (name: Pieces) {
+test "the name of a folder that can't be read gives no orders to the terminal" (name: Pieces) {
   run_as_written()
   Fs.write_file("art/a{name_of(name)}/secret.ans", "secret")
   Fs.denied.push("art/a{name_of(name)}")

@@ -11,7 +11,7 @@ test "each character is in its own row and column, in UTF-8 and with no colors" 
   expect text_of("\u{feff}\n\n ░") == "\n\n ░\n"
 }
 
-test "what can't be seen isn't there, and a colored space is a space" {
+test "what can't be seen isn't in the text, and a colored space is a space" {
   expect text_of("secret\r\x1b[KHi\x1b[8mxx\x1b[0myou\x1b[44m\x1b[K\r\n\x1b[K") == "Hi  you\n"
   expect text_of("a\x1b[34;44mb\x1b[30m█\x1b[0mc\n\x1b[41m\x1b[K\nd") == "a █c\n\nd\n"
 }
@@ -28,7 +28,7 @@ test "a concealed block is nothing, but one that only blends into a color is kep
   expect text_of(screens.file(["█▀▀█"], "\x1b[34;44m\x1b[2J")) == "█  █\n"
 }
 
-test "the PC's other blanks are spaces too" {
+test "the PC's no-break space is saved as a plain one" {
   expect text_of(['a', 0xff, 'b', 0xff, '\n', 0xff]) == "a b\n"
 }
 
@@ -72,7 +72,7 @@ test "every character is saved in any color on any other, and hidden writing isn
   }
 }
 
-test "the name has no subfolders, and .txt from its last dot on" {
+test "a saved name has no subfolders, and .txt from its last dot on" {
   (path, expected) = each(
     ("hello.ans", "hello.txt"),
     ("WELCOME", "WELCOME.txt"),
@@ -85,7 +85,7 @@ test "the name has no subfolders, and .txt from its last dot on" {
   expect name(source) == expected
 }
 
-test "it has the page's number if the file has several, or is an animation" {
+test "a saved name has the page's number if the file has several, or is an animation" {
   tour = Origin { file: 0, name: "1994/tour.ans", page: 1, page_count: 2, is_animation: false }
   expect name(tour) == "tour-p1.txt"
   film = Origin { file: 0, name: "FILM", page: 1000, page_count: 1000, is_animation: true }

@@ -33,7 +33,7 @@ test "10,000 rows are saved" {
   expect io.read_text("tall.txt") == "{"\n".repeat(9999)}x\n"
 }
 
-test "more aren't, even if the last has only a colored space" {
+test "more than 10,000 rows aren't saved, even if the last has only a colored space" {
   var saver = Saver("/tmp")
   source = each("\x1b[10001;1Hx", "x\x1b[10001;1H\x1b[44m ", "{"\x1b[65535B".repeat(40_000)}x")
   expect saver.save_file("tall.ans", source) == :too_tall and names_here() == ""
@@ -47,7 +47,7 @@ test "a file in the gallery's folder isn't replaced, however that folder was nam
   expect io.read_text("rules.txt") == "\x1b[31mNo flames" and names_here() == "rules.txt"
 }
 
-test "but one that this visit saved there is, until someone changes it" {
+test "this visit's own save in the gallery's folder is replaced, until someone changes it" {
   var saver = Saver(".")
   expect saver.save_file("a.ans", "first") == :saved
   expect saver.save_file("old/a.ans", "second") == :saved and io.read_text("a.txt") == "second\n"

@@ -25,7 +25,7 @@ test "a wrong count of comments takes nothing from the picture" {
   expect picture_of(concat([picture, sauce(80, comment_lines: each(1, 255))])).text() == picture
 }
 
-test "the record sets the width and bright backgrounds" {
+test "a SAUCE record sets the width and bright backgrounds" {
   expect picture_of(concat(["x".repeat(200), sauce(160)])).width() == 160
   expect draw(concat(["\x1b[5;44mx", sauce(80, flags: 1)])) == draw("\x1b[104mx")
 }
@@ -35,7 +35,7 @@ test "a width that makes no sense is ignored" {
   expect picture_of(concat(["x".repeat(300), record])).width() == 80
 }
 
-test "any record can be read" (body: List<u8>, fields: [u8; 121]) {
+test "any SAUCE record can be read" (body: List<u8>, fields: [u8; 121]) {
   expect draw(concat([body, "SAUCE00", fields])).shown.all(page => page.width() <= 255)
 }
 
@@ -44,7 +44,7 @@ test "a copy that was saved as UTF-8 is the same picture" {
   expect draw("{each("", "\u{feff}")}\x1b[31m╔═╗♥\u{a0}Café") == draw(original)
 }
 
-test "that holds for each of the PC's characters, even if it's the only one" {
+test "each of the PC's characters is read from UTF-8, even if it's the file's only one" {
   code = u8(each(0x01..=0xff))
   if not escapes.is_drawn(code) or code == end_of_text { return }
   char = if code == 0xff { '\u{a0}' } else { cp437.glyph(code) }

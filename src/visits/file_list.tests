@@ -27,7 +27,7 @@ test "f has a line for each file and page, and Enter opens the one that's chosen
   expect visit.files_after(escape) == [] and visit.press("").contains("4 pictures in 3 files")
 }
 
-test "so does its line under f, where another file's name is on the tile" {
+test "f tells of an animation, even where another file's name is on the tile" {
   var visit = Visit([("a.ans", "frame 1000"), ("film.ans", film(1000))])
   expect visit.captions_after("") == ["a.ans +1"]
   expect visit.press("f").contains("film.ans, last of 1,000 pages")

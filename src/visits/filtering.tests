@@ -45,7 +45,7 @@ test "a click on a tile, or Shift-Tab, ends the typing" {
   expect visit.rows_after("\r").0 == chosen
 }
 
-test "all of the keys fit an ordinary terminal" {
+test "all of the keys of a filtered overview fit an ordinary terminal" {
   var visit = three_boards()
   expect visit.press("/owl\r").trim().ends_with("q quit")
 }

@@ -106,7 +106,7 @@ test "n and p turn the pages whatever the filter, and one Esc goes back" {
   expect visit.press("").contains("Filter: rules") and visit.press("").contains("1 match in")
 }
 
-test "they stay with their file through a page that others share, and r acts on that page" {
+test "n and p stay with their file through a page that others share, and r acts on that page" {
   var visit = Visit(tour_and_visit())
   expect visit.page_after("/door\r\rn") == ("visit.ans, page 3 of 3 +2", "Welcome")
   expect visit.title_after("r") == "Reworkings of visit.ans, page 3 of 3"

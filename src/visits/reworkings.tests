@@ -59,9 +59,9 @@ test "a logo with new words under it is a reworking" {
   expect list_each_other(screens.file(a), screens.file(b)) == (true, true)
 }
 
-test "a bare logo and the same with a page of text are reworkings" {
-  page = under_logo(old_text + new_text)
-  expect list_each_other(screens.file(logo), screens.file(page)) == (true, true)
+test "a bare logo and the same with a screenful of text are reworkings" {
+  wordy = under_logo(old_text + new_text)
+  expect list_each_other(screens.file(logo), screens.file(wordy)) == (true, true)
 }
 
 test "a logo with new words is a reworking when it's recolored and moved too" {

@@ -28,7 +28,7 @@ test "s saves the open page, and says so until the next key" {
   expect visit.bottom_line_after(each(down, "z", "ff")) == keys
 }
 
-test "it saves the page that was turned to, or an animation's last" {
+test "s saves the page that was turned to, or an animation's last" {
   var visit = Visit([("1994/tour.ans", "Welcome\x0cHouse rules\x0cGoodbye")])
   expect visit.bottom_line_after("\rns") == "Saved tour-p2.txt"
   expect saved_files() == [("tour-p2.txt", "House rules\n")]
@@ -37,7 +37,7 @@ test "it saves the page that was turned to, or an animation's last" {
   expect io.read_text("film-p21.txt") == "frame 21\n"
 }
 
-test "it leaves out what can't be seen, and a picture with no characters gives an empty file" {
+test "s leaves out what can't be seen, and a picture with no characters gives an empty file" {
   var visit = Visit([
     ("WELCOME", "secret\r\x1b[KHi\x1b[8mxx\x1b[0myou\x1b[44m\x1b[K\r\n\x1b[K"),
     ("blue.v2.ANS", "\x1b[44m\x1b[2J"),
@@ -54,7 +54,7 @@ test "s saves nothing from the front page, a filter, the reworkings or the list 
   expect visit.state.filter.typed == if visit.state.is_typing { "s" } else { "" }
 }
 
-test "the text is named for the file in the title" {
+test "a saved page is named for the file in the title" {
   var visit = Visit([("a.ans", "Owl"), ("b.ans", "Owl")])
   expect visit.bottom_line_after("sf{down}\rs") == "Saved b.txt"
   expect saved_files() == [("b.txt", "Owl\n")]
