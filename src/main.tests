@@ -9,6 +9,7 @@ import extra/tui
 import ./grid
 import ./screen_file
 import ./screens
+import ./visits/helpers { captions }
 
 fn disk_with_a_screen() -> FakeDisk {
   var disk = FakeDisk.new()
@@ -88,6 +89,15 @@ test "a page is saved where the gallery was started, and a later visit replaces 
   expect io.list_names(".") == ["art", "hello.txt"]
 }
 
+test "a file that a save replaces keeps its permissions" {
+  run_as_written()
+  Fs.write_file("art/hello.ans", "Hello")
+  Fs.write_file("hello.txt", "old")
+  file_details.chmod("hello.txt", 0o640)
+  expect save_first_picture() == "Saved hello.txt" and io.read_text("hello.txt") == "Hello\n"
+  expect file_details.metadata("hello.txt", follow: false).map(file => file.mode & 0o777) == 0o640
+}
+
 test "a screen isn't saved over itself" {
   run_as_written()
   Env.arguments = ["."]
@@ -106,6 +116,14 @@ test "subfolders are searched, and hidden files aren't" {
   contents = folder.load("art")
   expect contents.files.map(file => file.name) == ["1994/logon", "welcome.ans"]
   expect contents.problems.is_empty()
+}
+
+test "tiles are in order of name whatever the case, and a capital comes first in a tie" {
+  run_as_written()
+  io.remove("art/welcome.ans")
+  for name in ["C.ans", "b.ans", "B.ans", "a.ans"] { Fs.write_file("art/{name}", name) }
+  Stdin.after(1s, "q")
+  expect main() == 0 and captions(last_screen()) == ["a.ans", "B.ans", "b.ans", "C.ans"]
 }
 
 test "a subfolder that can't be read is reported, and the rest is shown" {

@@ -13,6 +13,7 @@ pub fn Visitor.new(screens: Str, from: Path) -> Visitor {
   options = exec.Start {
     input: :terminal,
     output: :terminal,
+    error: :terminal,
     folder: from,
     rows: 24,
     columns: 80,
@@ -24,21 +25,24 @@ pub fn Visitor.new(screens: Str, from: Path) -> Visitor {
   Visitor { child, screen: tui.Pane.new(80, 24, 0) }
 }
 
+pub fn Visitor.screen_text(self) -> Text { @screen.frame(0).text() }
+
 // Types the keys, and waits until the screen shows `expected`.
 pub fn Visitor.press(edit self, keys: Str, expected: Str, limit: Duration = 10s) {
   terminal = Exec.stream(@child, :input) else panic("it has no terminal")
   terminal.add(keys.bytes)
-  while not @screen.frame(0).text().contains(expected) {
+  while not @screen_text().contains(expected) {
     output = tasks.limit_waits(limit, () => terminal.next()) catch _ { none }
-    _ = @screen.push(output else panic("it didn't show {expected}, but {@screen.frame(0).text()}"))
+    _ = @screen.push(output else panic("it didn't show {expected}, but {@screen_text()}"))
   }
 }
 
-pub fn Visitor.quit(take self) {
+// Afterward the screen is the shell's again, with whatever went to standard error.
+pub fn Visitor.quit(edit self) {
   terminal = Exec.stream(@child, :input) else panic("it has no terminal")
   terminal.add("q".bytes)
 
   // Read to the end, since it can't end while the terminal's buffer is full.
-  while tasks.limit_waits(10s, () => terminal.next()) is not none {}
+  while tasks.limit_waits(10s, () => terminal.next()) is some(output) { _ = @screen.push(output) }
   if not exec.wait_for_end(@child) is :exited(0) { panic("it didn't end cleanly") }
 }

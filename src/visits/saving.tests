@@ -47,6 +47,12 @@ test "s leaves out what can't be seen, and a picture with no characters gives an
   expect saved_files() == [("WELCOME.txt", "Hi  you\n"), ("blue.v2.txt", "")]
 }
 
+test "a tab stops at the last column, so what follows it is saved on two lines" {
+  var visit = Visit([("a.ans", "\x1b[1;75Ha\tbc")])
+  expect visit.bottom_line_after("\rs") == "Saved a.txt"
+  expect saved_files() == [("a.txt", "{" ".repeat(74)}a    b\nc\n")]
+}
+
 test "s saves nothing from the front page, a filter, the reworkings or the list of files" {
   var visit = Visit([("a.ans", owl), ("b.ans", "\x1b[35m{owl}")])
   expect not visit.press(each("", "/", "\rr", "\rf")).contains("s save")

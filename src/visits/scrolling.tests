@@ -20,12 +20,30 @@ test "a tall picture scrolls, and stops at its ends" {
   expect visit.rows_after(wheel_up) == ("line 1", "line 22")
 }
 
+test "the space bar scrolls down by a screenful, as far as the last row" {
+  var visit = Visit([("long.ans", numbered_lines(100))])
+  _ = visit.press("\r")
+  for (key, first) in [(" ", 23), (" ", 45), (page_up, 23), (" ", 45), (" ", 67), (" ", 79)] {
+    expect visit.rows_after(key).0 == "line {first}"
+  }
+}
+
 test "all 80 columns fit an ordinary terminal, and a narrow one scrolls sideways" {
   row = "<{"-".repeat(78)}>"
   var visit = Visit([("wide.ans", row)])
   expect visit.rows_after("\r").0 == row
   visit.session.resize((40, 24))
   expect visit.rows_after(right.repeat(9)).0 == row[40..]
+}
+
+test "Left and Right scroll by eight columns, End keeps the column, and Home doesn't" {
+  var visit = Visit([("wide.ans", "{"x".repeat(79)}\n".repeat(100))])
+  visit.session.resize((70, 24))
+  _ = visit.press("\r")
+  steps = [(right, 1, 9), (right, 1, 10), (left, 1, 2), (end, 79, 2), (home, 1, 1)]
+  for (key, row, column) in steps {
+    expect visit.press(key).contains("row {row} of 100, column {column} of 79")
+  }
 }
 
 test "a terminal that grows shows more of the picture" {
@@ -55,6 +73,12 @@ test "a narrow title drops the picture's size before it drops the row and column
   var visit = Visit([("long.ans", "{numbered_lines(100)}\x0cx")])
   visit.session.resize((40, 24))
   expect visit.press("\r{down}").lines()[0] == "long.ans, page 1 of 2    row 2, column 1"
+}
+
+test "a title with no room for both keeps its page's label, and drops the row and column" {
+  var visit = Visit([("long.ans", "{numbered_lines(100)}\x0cx")])
+  visit.session.resize((30, 24))
+  expect visit.press("\r").lines()[0] == "long.ans, page 1 of 2"
 }
 
 test "the keys don't push the title off a short terminal" {
