@@ -1,32 +1,8 @@
 // Where the visitor is in the gallery. This module knows nothing about the terminal.
-import ./gallery { Gallery, Page, PictureId, Reworking, Turn }
-import ./grid { Grid }
+import ./gallery { Gallery, Page, PictureId, Reworking }
 import ./saving { Report, Saver }
 import ./search { Query, Scope }
-
-// An open page, and how far it has been scrolled.
-pub data Viewer { page: Page, left: Size = 0, top: Size = 0 }
-
-pub fn Viewer.turn(edit self, shown: Gallery, turn: Turn) {
-  // Nothing takes the visitor to another file, and a new page starts at its top left.
-  claim @page.origin.file == old @page.origin.file
-  claim if shown.turned(old @page.origin, turn) is some(to) {
-    @page == to and @left == 0 and @top == 0
-  } else {
-    self == old self
-  }
-
-  if shown.turned(@page.origin, turn) is some(page) { self = Viewer { page } }
-}
-
-// Returns the nearest view to this one that keeps a window of this size on the picture.
-pub fn Viewer.fitted(self, drawn: Grid, columns: Size, rows: Size) -> Viewer {
-  Viewer {
-    ..self,
-    left: scrolled_to(@left, drawn.width(), columns),
-    top: scrolled_to(@top, drawn.height(), rows),
-  }
-}
+import ./viewer { Viewer }
 
 // A picture's reworkings, and the position of the one that's selected.
 pub type Reworkings {
@@ -82,7 +58,7 @@ pub fn App.set_filter(edit self, shown: Gallery, take filter: Filter) {
   @selected = @matches.find_where(id => id == chosen) else 0
 }
 
-pub fn App.open(edit self, page: Page) { @places.push(:picture(Viewer { page })) }
+pub fn App.open(edit self, page: Page) { @places.push(:picture(Viewer(page))) }
 
 pub fn App.list_reworkings(edit self, shown: Gallery, original: Page) {
   claim @places.last() is some(:reworkings(listed))
@@ -115,13 +91,4 @@ pub fn App.current_page(self, shown: Gallery) -> Page? {
   }
 
   Page { picture: id, origin: shown.pictures[id].first_origin() }
-}
-
-// Returns the offset nearest to `wanted` at which a window stays on its content.
-pub fn scrolled_to(wanted: Int, content: Size, window: Size) -> Size {
-  // Scrolling never goes past the end, and any row or column can be brought into view.
-  claim result == 0 or result + window <= content
-  claim if 0 <= wanted < content and window > 0 { result <= wanted < result + window }
-
-  wanted.clamp(0, max(content - window, 0))
 }

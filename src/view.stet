@@ -1,13 +1,17 @@
 // What the screen shows, and what each key does.
+part open_picture
+
 import extra/term_ui as ui
 import extra/tui { Style }
-import ./app { App, FileList, Reworkings, Viewer }
+import ./app { App, FileList, Reworkings }
 import ./gallery { Gallery, Page, Picture }
 import ./grid { Grid }
 import ./likeness { Percent }
+import ./origin { Origin }
 import ./painting
 import ./preview
 import ./saving { Report }
+import ./viewer { Offset, Viewer, Window }
 
 // Tiles and lists mark the selection themselves, since the usual reverse video would swap a
 // preview's colors.
@@ -21,8 +25,6 @@ const tile_height = preview.height / 2 + 2
 const title_height = 1
 const title_gap = 2
 const scroll_bar_width = 1
-const columns_per_step = 8
-const rows_per_wheel_step = 3
 
 // This runs again after every key, so change the state only inside a handler, such as
 // `if ui.is_pressed(…)`.
@@ -33,10 +35,9 @@ pub fn show(shown: Gallery, edit state: App) {
   })
 
   ui.with_size((columns, rows) => {
-    is_resized = ui.has_changed("terminal's size", "{columns} by {rows}")
     if edit state.places.last() is some(place) {
       match edit place {
-        :picture(viewer) => picture_page(shown, edit viewer, is_resized)
+        :picture(viewer) => show_picture(shown, edit viewer, Window { columns, rows })
         :reworkings(reworkings) => reworkings_page(shown, edit reworkings)
       }
     } else {
@@ -231,68 +232,6 @@ fn summary(shown: Gallery) -> Text {
 fn copies_mark(picture: Picture) -> Text {
   copies = picture.file_count() - 1
   if copies > 0 { " +{copies}" } else { "" }
-}
-
-fn picture_page(shown: Gallery, edit viewer: Viewer, is_resized: Bool) {
-  if viewer.page.origin.has_other_pages() {
-    if ui.is_pressed(:char('n'), help: "next") { viewer.turn(shown, :next) }
-    if ui.is_pressed(:char('p'), help: "prev") { viewer.turn(shown, :previous) }
-  }
-
-  picture = shown.pictures[viewer.page.picture]
-  origin = viewer.page.origin
-  label = origin.label() + copies_mark(picture)
-  ui.with_size((columns, height) => {
-    rows = max(height - title_height, 0)
-    seen = viewer.fitted(picture.grid, columns, rows)
-    title_bar(origin.name, position(seen, picture.grid, room_for_detail(columns, label)), label)
-    ui.column(height: :fill, () => {
-      // Only a scroll or a resize moves the view for good. The picture also grows for a while when
-      // there are fewer keys to list, as there are under the list of files.
-      (right, down) = distance_scrolled(picture.grid, rows)
-      if is_resized or (right, down) != (0, 0) {
-        viewer.left = app.scrolled_to(seen.left + right, picture.grid.width(), columns)
-        viewer.top = app.scrolled_to(seen.top + down, picture.grid.height(), rows)
-      }
-
-      ui.canvas((edit frame) => {
-        painting.paint_grid(edit frame, picture.grid, seen.left, seen.top, shown.color_support)
-      })
-    })
-  })
-}
-
-// Leaves out the picture's size if there isn't room for it.
-fn position(seen: Viewer, drawn: Grid, room: Int) -> Text {
-  if drawn.height() == 0 { return "blank" }
-  (row, column) = ("row {seen.top + 1}", "column {seen.left + 1}")
-  whole = "{row} of {drawn.height()}, {column} of {drawn.width()}"
-  if whole.size <= room { whole } else { "{row}, {column}" }
-}
-
-// The library's scrolling widgets have a bar, which would hide the last column of a picture that's
-// as wide as the terminal.
-fn distance_scrolled(drawn: Grid, rows: Size) -> (Int, Int) {
-  var right = 0, down = 0
-  if ui.is_pressed(:up) { down -= 1 }
-  if ui.is_pressed(:down, help: "scroll") { down += 1 }
-  if ui.is_pressed(:left) { right -= columns_per_step }
-  if ui.is_pressed(:right) { right += columns_per_step }
-  if ui.is_pressed(:page_up) { down -= rows }
-  if ui.is_pressed(:page_down) or ui.is_pressed(:char(' ')) { down += rows }
-  if ui.is_pressed(:home) { (right, down) = (-drawn.width(), -drawn.height()) }
-  if ui.is_pressed(:end) { down = drawn.height() }
-  ui.on_event(event => {
-    match event {
-      :mouse(tui.MouseEvent { act: :scroll_up, .. }) => down -= rows_per_wheel_step
-      :mouse(tui.MouseEvent { act: :scroll_down, .. }) => down += rows_per_wheel_step
-      else => return false
-    }
-
-    true
-  })
-
-  (right, down)
 }
 
 fn files_dialog(shown: Gallery, list: FileList, edit state: App) {
