@@ -27,7 +27,7 @@
 Files
 - Every regular file in the folder and below it is a screen, unless its name begins with a dot.
 - A link, a device, a file of over 1,000,000 bytes, or a file or subfolder that can't be read is
-  left out. It's counted on the front page and named on standard error. The exit code is still 0.
+  left out. It's counted on the overview and named on standard error. The exit code is still 0.
 - So is a file that writes on or erases more than 10,000 rows. Rows that it only moves past don't
   count, and clearing the screen starts the count again.
 - No limit covers the folder as a whole, so a screen is never left out because of its neighbors.
@@ -39,7 +39,7 @@ Files
   characters beyond ASCII. Characters that a PC couldn't print become `?`.
 
 Drawing
-- Codes mean what they did in DOS's ANSI.SYS and code page 437, on a page that never scrolls. A
+- Codes mean what they did in DOS's ANSI.SYS and code page 437, on a canvas that never scrolls. A
   board's own macros, such as `@X1F` or `|07`, are shown as text.
 - The known codes are ESC [ with A to H, f, J, K, m, s or u, ESC 7 and 8, and modes 7 and 33.
 - ESC P, ESC ], ESC X, ESC ^ and ESC _ are skipped up to a bell that comes before any CR, LF or ESC,
@@ -67,7 +67,7 @@ Pages
   is an animation. Only its last page is shown, searched and compared. A row that a clear painted
   has something on it.
 - A file's name matches all its pages. Labels such as "p2" aren't searched.
-- The front page's count of files, and a "+1", count each file once.
+- The overview's count of files, and a "+1", count each file once.
 - A tile goes by its first file and page. An open picture, and the list of its reworkings, go by the
   file and page that I came by. A long name is cut short before its label is, except under `f`,
   where it wraps.

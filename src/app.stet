@@ -11,7 +11,7 @@ pub type Reworkings {
   pub selected: Size = 0,
   shown: ProofOnly<Gallery>,
 }
-  // The page has the gallery's own list, so each picture has its own percentage.
+  // This is the gallery's own list, so each picture has its own percentage.
   claim Int(@original.picture) < @shown.pictures.size
     and @found == @shown.reworkings(@original.picture)
 
@@ -39,7 +39,7 @@ pub type App {
   saver: Saver,
   shown: ProofOnly<Gallery>,
 }
-  // The front page always has just the pictures that its filter lets through.
+  // The overview always has just the pictures that its filter lets through.
   claim @matches == @shown.matching(Query.new(@filter.typed, @filter.scope))
 
 pub fn App.new(shown: Gallery, take saver: Saver) -> App {

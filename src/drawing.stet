@@ -1,4 +1,4 @@
-// Plays a screen's commands onto a grid, as DOS's ANSI.SYS would, but on a page that never scrolls.
+// Plays a screen's commands as DOS's ANSI.SYS would, but on a canvas that never scrolls.
 // Each clear ends one page and starts the next.
 must only panic explicitly
 
@@ -251,7 +251,7 @@ fn Canvas.erase_screen(edit self, extent: Extent) {
   @erase_line(extent)
 }
 
-// The page has no bottom, so only its first screenful takes the pen's background.
+// The canvas has no bottom, so only its first screenful takes the pen's background.
 fn Canvas.paint_rows(edit self, start: Size, end: Size) {
   claim identical(self, Canvas { ..old self, rows: @rows })
   claim every y: Row {

@@ -76,7 +76,7 @@ spec fn Gallery.has_just_the_pages_of(self, files: [DrawnFile]) -> Bool {
 pub fn Gallery.new(files: [DrawnFile], color_support: ColorSupport, left_out: Size = 0) -> Gallery {
   claim result.has_just_the_pages_of(files)
 
-  // The lists of files and the front page's counts leave nothing out, and have nothing twice.
+  // The lists of files and the overview's counts leave nothing out, and have nothing twice.
   claim result.pictures.sum(picture => picture.origins.size)
     == files.sum(file => file.pages.shown.size)
   claim result.file_count == files.size

@@ -73,8 +73,8 @@ test "every character that's drawn can be searched for, and parts the letters be
   }
 }
 
-const page_rows = 3
-const page_columns = 8
+const model_rows = 3
+const model_columns = 8
 
 table Ink | code: Str    | is_seen: Bool {
   plain   | "0"          | true
@@ -99,17 +99,17 @@ type Action =
 
 // A file, and beside it what a visitor would see of it, in reading order and in lower case.
 // `earlier` is what was seen just before each clear.
-type Page {
+type Model {
   source: Text = "",
-  seen: List<u8> = List.filled(page_rows * page_columns, u8(' ')),
+  seen: List<u8> = List.filled(model_rows * model_columns, u8(' ')),
   earlier: List<List<u8>> = [],
 }
 
-fn Page.act(edit self, action: Action, edit rng: random.Rng) {
+fn Model.act(edit self, action: Action, edit rng: random.Rng) {
   (at, ink) = (rng.below(@seen.size), Ink.all[rng.below(Ink.all.size)])
-  line_start = at - at % page_columns
-  line_end = line_start + page_columns
-  @source.add("\x1b[{at / page_columns + 1};{at % page_columns + 1}H\x1b[{ink.code}m")
+  line_start = at - at % model_columns
+  line_end = line_start + model_columns
+  @source.add("\x1b[{at / model_columns + 1};{at % model_columns + 1}H\x1b[{ink.code}m")
   if action is :erase_all or (action is :erase_below and at == 0) { @earlier.push(@seen) }
   match action {
     :write => for place in at..min(at + 1 + rng.below(5), line_end) {
@@ -126,7 +126,7 @@ fn Page.act(edit self, action: Action, edit rng: random.Rng) {
   }
 }
 
-fn Page.erase(edit self, code: Str, start: Size, end: Size) {
+fn Model.erase(edit self, code: Str, start: Size, end: Size) {
   @source.add("\x1b[{code}")
   for place in start..end { @seen[place] = ' ' }
 }
@@ -137,20 +137,20 @@ fn short_words() -> List<Text> {
 }
 
 test "a search finds just the words that are left in view on each page" (seed: u64) {
-  var rng = random.new(seed), page = Page {}
+  var rng = random.new(seed), model = Model {}
   for _ in 0..30 {
-    page.act(
+    model.act(
       if rng.below(4) > 0 { :write } else { Action.all[rng.below(Action.all.size)] },
       edit rng,
     )
 
     // This model has no colors, so it can't tell which of the pages without words count.
-    all_seen = (page.earlier + [copy page.seen]).filter(seen => not seen.trim().is_empty())
-    with_words = screen_file.draw(page.source).shown.filter(drawn => not drawn.text().is_blank())
+    all_seen = (model.earlier + [copy model.seen]).filter(seen => not seen.trim().is_empty())
+    with_words = screen_file.draw(model.source).shown.filter(drawn => not drawn.text().is_blank())
     expect with_words.size == all_seen.size
     for at, seen in all_seen {
       text = Searchable.new([], with_words[at])
-      rows = seen.chunks(page_columns).map(row => row.utf8_lossy())
+      rows = seen.chunks(model_columns).map(row => row.utf8_lossy())
       expect Query.new(rows.join(" "), :words).matches(text)
       for word in short_words() {
         expect Query.new(word, :words).matches(text) == rows.any(row => row.contains(word))
@@ -159,7 +159,7 @@ test "a search finds just the words that are left in view on each page" (seed: u
   }
 }
 
-test "a page of words is found whatever order its letters were drawn in" (seed: u64) {
+test "a screenful of words is found whatever order its letters were drawn in" (seed: u64) {
   var rng = random.new(seed), strokes = List<Text>()
   for row, line in screens.old_text {
     for column, letter in line.bytes {

@@ -1,4 +1,5 @@
-// What the screen shows, and what each key does.
+// What the screen shows, and what each key does. The gallery starts at the overview, which has a
+// tile for each picture.
 part open_picture
 
 import extra/term_ui as ui
@@ -38,10 +39,10 @@ pub fn show(shown: Gallery, edit state: App) {
     if edit state.places.last() is some(place) {
       match edit place {
         :picture(viewer) => show_picture(shown, edit viewer, Window { columns, rows })
-        :reworkings(reworkings) => reworkings_page(shown, edit reworkings)
+        :reworkings(reworkings) => show_reworkings(shown, edit reworkings)
       }
     } else {
-      front_page(shown, edit state)
+      show_overview(shown, edit state)
     }
 
     if not state.is_typing { shortcuts(shown, edit state) }
@@ -111,7 +112,7 @@ fn labelled(name: Str, label: Str, columns: Int) -> Text {
   tui.truncate(name, max(columns - label.size, 0)) + label
 }
 
-fn front_page(shown: Gallery, edit state: App) {
+fn show_overview(shown: Gallery, edit state: App) {
   title_bar("Bulletin Board Art Gallery", summary(shown))
   filter_bar(shown, edit state)
   matching_tiles(shown, edit state)
@@ -132,7 +133,7 @@ fn matching_tiles(shown: Gallery, edit state: App) {
   })
 }
 
-fn reworkings_page(shown: Gallery, edit reworkings: Reworkings) {
+fn show_reworkings(shown: Gallery, edit reworkings: Reworkings) {
   // Each percentage is written above its own picture.
   claim before tile(picture, note, _) {
     any found in old reworkings.found {
@@ -147,7 +148,7 @@ fn reworkings_page(shown: Gallery, edit reworkings: Reworkings) {
   title_bar("Reworkings of {origin.name}", "{count} found", origin.label())
   if count == 0 { return notice("No other screen looks like this one.") }
 
-  // The component keeps this page's scrolling apart from the page that it was opened from.
+  // The component keeps this list's scrolling apart from the list that it was opened from.
   ui.component("reworkings of {Int(reworkings.original.picture)}", () => {
     reworkings.selected = tiles(count, reworkings.selected, (at, is_selected) => {
       found = reworkings.found[at]

@@ -19,7 +19,7 @@ fn Visit.events_but_quit(edit self) -> List<tui.Event> {
   @session.active_events().filter(event => event != :key(:char('q'), :plain))
 }
 
-test "any keys work at any size, and Esc leads back to the front page" (
+test "any keys work at any size, and Esc leads back to the overview" (
   choices: List<u8>,
   columns: u8,
   rows: u8,

@@ -53,7 +53,7 @@ test "a tab stops at the last column, so what follows it is saved on two lines" 
   expect saved_files() == [("a.txt", "{" ".repeat(74)}a    b\nc\n")]
 }
 
-test "s saves nothing from the front page, a filter, the reworkings or the list of files" {
+test "s saves nothing from the overview, a filter, the reworkings or the list of files" {
   var visit = Visit([("a.ans", owl), ("b.ans", "\x1b[35m{owl}")])
   expect not visit.press(each("", "/", "\rr", "\rf")).contains("s save")
   expect not visit.press("s").contains("aved") and saved_files() == []
