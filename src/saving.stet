@@ -68,7 +68,8 @@ fn Saver.write(edit self, name: Str, text: Str) -> Outcome {
   // it.
   claim before io.rename(_, to, _) {
     io.stat_no_follow(to) returned none
-      or (old @start is :outside(_) and Screens.has(_, to) returned false)
+      or (old @start is :outside(_)
+        and (Screens.are_still_at_path returned false or io.is_within(to) returned false))
       or any io.stat_no_follow(looked) returned found {
         looked == to and found == old @saved.get(name)
       }
@@ -80,29 +81,33 @@ fn Saver.write(edit self, name: Str, text: Str) -> Outcome {
 
   // The ending is spelled out so that `stet check` can see that package.stet allows the path.
   path: Path = "./{name.trim_suffix(".txt")}.txt"
-  if io.stat_no_follow(path) is some(found) {
-    check_replaceable(path)
-
-    // The gallery may have been started among its own screens, some of which end in .txt.
-    if @saved.get(name) != found {
-      match @start {
-        :within => return :gallery_file
-        :outside(screens) => if screens.has(path) { return :gallery_file }
-        :unknown(reason) => return :failed(reason)
-      }
-    }
-  }
-
+  if not @may_write(name, path) { return :gallery_file }
   @saved[name] = put_in_place(path, text)
   io.sync_parent(path) catch _ { return :unsynced }
   :saved
 }
 
-// The starting folder can be moved in among the screens. That only shows while their own path
-// still leads to them.
-fn Screens.has(self, file: Path) -> Bool {
+// Returns false if that could replace an original, since some screens end in .txt. It fails if it
+// can't tell, or if what has the name isn't an ordinary file that can be written.
+fn Saver.may_write(self, name: Str, path: Path) -> Bool {
+  found = io.stat_no_follow(path) else return true
+  check_replaceable(path)
+  if @saved.get(name) == found { return true }
+  match @start {
+    :within => false
+    // The starting folder may have been moved in since, which only the screens' path can show.
+    :outside(screens) => not (screens.are_still_at_path() and io.is_within(path, screens.path))
+    :unknown(reason) => fail io.error(path, reason)
+  }
+}
+
+// Returns whether the path leads to the same folder as it did, and not just to one of that name.
+fn Screens.are_still_at_path(self) -> Bool {
+  // These errors say that the path is now a dead end: it goes through a folder that can't be
+  // entered, a file or a loop of links. Any other, as from a failing disk, leaves open where it
+  // leads, and so has to stop the save.
   found = io.stat(@path) catch io.Error { reason: :denied | :not_folder | :invalid, .. } { none }
-  found is some(folder) and folder.is_same_file(@identity) and io.is_within(file, @path)
+  found is some(folder) and folder.is_same_file(@identity)
 }
 
 // A rename would replace a link or a write-protected file without complaint.
