@@ -16,6 +16,13 @@ import ./view
 // The gallery changes no file except by saving a page.
 claim never uses files except [files.read, Saver.save]
 
+// The folder that saves protect is the one that's shown.
+claim before folder.load(path) {
+  every Saver.new(screens) returned _ { screens == path }
+}
+
+claim before Saver.new(_) { folder.load never called }
+
 // One byte can repaint a whole screen, so no file is drawn that's over README.md's limit.
 claim before screen_file.draw(file) { file.size <= 1_000_000 }
 

@@ -25,7 +25,15 @@ pub type Saver { start: Start, saved: Map<Text, io.Stat> = Map() }
   claim every method { identical(@start, old @start) }
 
 pub fn Saver.new(screens: Path) -> Saver {
-  claim if result.start is :outside(_) { io.is_within(_, screens) returned false }
+  // A visit counts as outside only if it was found to be, and it then knows the screens by the path
+  // that was given and the folder that was there.
+  claim if result.start is :outside(known) {
+    io.is_within(_, screens) returned false
+      and known.path == screens
+      and any io.stat(looked) returned found { looked == screens and found == known.identity }
+  }
+
+  claim result.saved.is_empty()
 
   Saver { start: find_start(screens) catch e { :unknown(e.reason) } }
 }
@@ -59,20 +67,40 @@ pub fn Saver.save(edit self, drawn: Grid, source: Origin) -> Report {
   Report { name, outcome }
 }
 
+spec fn was_found_as(file: Path, expected: io.Stat?) -> Bool {
+  any io.stat_no_follow(looked) returned found { looked == file and found == expected }
+}
+
+// The system has said that their path leads to nothing or to something else, or can't be followed.
+spec fn Screens.were_found_gone(self) -> Bool {
+  leads_elsewhere = any io.stat(looked) returned found {
+    looked == @path and (found?.device != @identity.device or found?.inode != @identity.inode)
+  }
+
+  leads_elsewhere or any io.stat(looked) failed problem {
+    looked == @path and problem.reason is :denied | :not_folder | :invalid
+  }
+}
+
 fn Saver.write(edit self, name: Str, text: Str) -> Outcome {
   claim if succeeds and result is :saved | :unsynced {
     any put_in_place(_, written) returned _ { written == text }
   }
 
-  // Unless the visit began outside the gallery's folder, it replaces only a file that's as it saved
-  // it.
+  // It replaces only this visit's own saves, unless the visit began outside the screens. Even then
+  // it replaces no other file that's within them now, so long as their path still leads to them.
   claim before io.rename(_, to, _) {
     io.stat_no_follow(to) returned none
-      or (old @start is :outside(_)
-        and (Screens.are_still_at_path returned false or io.is_within(to) returned false))
-      or any io.stat_no_follow(looked) returned found {
-        looked == to and found == old @saved.get(name)
-      }
+      or was_found_as(to, old @saved.get(name))
+      or (old @start is :outside(screens)
+        and (io.is_within(to, screens.path) returned false or screens.were_found_gone()))
+  }
+
+  // Only a file that it has put in place counts as this visit's own.
+  claim every other: Text {
+    @saved.get(other) == old @saved.get(other)
+      or (other == name
+        and any put_in_place(_, _) returned written { @saved.get(other) == written })
   }
 
   // Nothing else changes a file that was there. Staging only makes a new one.
@@ -134,6 +162,11 @@ fn put_in_place(path: Path, text: Str) -> io.Stat {
   }
 
   claim succeeds == (io.rename returned _)
+
+  // The result describes the new file.
+  claim if succeeds {
+    any io.stat(looked) returned found { found == result and io.rename(looked) returned _ }
+  }
 
   draft = draft_path()
   io.stage(path, text, at: draft)
