@@ -25,6 +25,10 @@ const max_repeats = 16
 // A straight line of this length belongs to a box or a rule, and not to lettering.
 const ruled_length = 8
 
+// Black lettering can be drawn with █, or left as gaps in a colored background. As artwork, both
+// count as this.
+const black_ink = Cell.new(cp437.full_block, grid.black, background: grid.gray)
+
 // A picture's corners, sorted by their shapes.
 pub type Artwork { corners: List<Mark> }
   claim marks.are_sorted(@corners)
@@ -62,31 +66,30 @@ fn with_few_repeats(corners: [Mark]) -> List<Mark> {
   copy kept[..]
 }
 
-// Returns the row with `reach` blanks beyond each edge of the picture.
+// Returns the row with its gaps inked, and with `reach` blanks beyond each edge of the picture.
 fn padded(cells: [Cell], width: Size) -> List<Cell> {
   var row = List.filled(reach, grid.blank)
   row.extend(cells)
-  restore_black_blocks(edit row[reach..])
+  ink_gaps(edit row[reach..])
   row.grow_to(width + 2 * reach, grid.blank)
   row
 }
 
-// Black lettering can also be drawn as holes in a colored background, which a grid keeps as blanks.
-// So blanks count as blocks if there's such a background on their right, and on their left unless
-// that's the edge. Blocks hide the background, so they decide nothing.
-fn restore_black_blocks(edit row: [Cell]) {
-  var hole_start: Size? = 0
+// A gap is a run of blanks with a colored background on its right, and on its left unless that's
+// the edge. A █ hides its background, so it neither starts a gap nor ends one.
+fn ink_gaps(edit row: [Cell]) {
+  var gap_start: Size? = 0
   for column in 0..row.size {
     cell = row[column]
     if cell == grid.blank or cell.code == cp437.full_block { continue }
     is_on_color = cell.background != grid.black
-    if is_on_color and hole_start is some(start) {
+    if is_on_color and gap_start is some(start) {
       for at in start..column {
-        if row[at] == grid.blank { row[at] = grid.black_block }
+        if row[at] == grid.blank { row[at] = black_ink }
       }
     }
 
-    hole_start = if is_on_color { column + 1 } else { none }
+    gap_start = if is_on_color { column + 1 } else { none }
   }
 }
 
@@ -110,16 +113,18 @@ fn Spot.corner_shape(self) -> u32? {
   middle = @at(0, 0)
 
   // Inside an area of one character, the artwork is where the color changes.
-  if sides.all(((down, right)) => has_character_of(middle, @at(down, right))) {
+  if sides.all(((down, right)) => counts_in_shape(@at(down, right), middle)) {
     @shape_by(cell => cell == middle)
   } else {
-    @shape_by(cell => has_character_of(middle, cell))
+    @shape_by(cell => counts_in_shape(cell, middle))
   }
 }
 
-// A black block may only be a gap, so it doesn't change the shapes of the blocks that were kept.
-fn has_character_of(middle: Cell, cell: Cell) -> Bool {
-  cell.code == middle.code and (cell != grid.black_block or middle == grid.black_block)
+// A shape is made of the cells that have its middle's character, with an exception that goes just
+// one way. Black ink doesn't count for a colored █, since it may only be the gap between two of
+// those. A colored █ does count for black ink.
+fn counts_in_shape(cell: Cell, middle: Cell) -> Bool {
+  if cell == black_ink { middle == black_ink } else { cell.code == middle.code }
 }
 
 fn Spot.shape_by(self, is_same: fn(Cell) -> Bool) -> u32? {

@@ -78,6 +78,12 @@ test "black blocks have the corners of any others, where a background shows them
   expect artwork_of(["\x1b[30m"] + logo).corners.size == 0
 }
 
+test "a colored block counts in the shape of black ink, but not the other way around" {
+  gray_block = Cell.new(cp437.full_block, grid.gray, grid.black)
+  expect counts_in_shape(gray_block, middle: black_ink)
+  expect not counts_in_shape(black_ink, middle: gray_block)
+}
+
 test "the black around a colored box isn't enough, even with a shadow" {
   rows = boxed(old_text, 66).map(row => "\x1b[0m    \x1b[44m{row}\x1b[40m  \x1b[46m    ")
 

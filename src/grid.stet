@@ -1,4 +1,5 @@
-// A finished picture. It keeps only what can be seen, so `==` doesn't depend on how it was drawn.
+// A finished picture, which has a character and its colors for each place. `Cell.new` says which of
+// those are kept. Nothing else is, so `==` doesn't depend on how the picture was drawn.
 must only panic explicitly
 
 import sorted { SortedMap }
@@ -17,40 +18,32 @@ pub type Cell { pub readonly code: u8, pub readonly color: Color, pub readonly b
 
 pub const blank = Cell { code: cp437.space, color: black, background: black }
 
-// This is painted just like a blank, but it's a character.
-pub const black_block = Cell { code: cp437.full_block, color: black, background: black }
-
-// Drops what can't be seen: a space's own color, the background behind a full block, and a
-// character that has its background's color.
 pub fn Cell.new(code: u8, color: Color, background: Color) -> Cell {
-  // Hidden writing is gone, so no search can find it.
-  claim if color == background { result.code is cp437.space | cp437.full_block }
-
-  // Whatever can be seen is kept.
-  claim if color != background and not cp437.is_blank(code) { result.code == code }
-  claim if color != background and not cp437.is_blank(code) and code != cp437.full_block {
-    result.color == color and result.background == background
+  // A █ is kept even where it blends in, unless it's black on black. It hides its background.
+  claim if code == cp437.full_block {
+    is_kept = color != black or background != black
+    result.is_all(color) and result.code == if is_kept { code } else { cp437.space }
   }
 
-  // So is the one color that fills a block or a space.
-  claim result.background == if code == cp437.full_block { color } else { background }
-
-  // A block is kept even where it blends in, unless it's black on black.
-  claim if code == cp437.full_block and color != black { result.code == code }
-  claim if color == black and background == black { result == blank }
-
-  if code == cp437.full_block {
-    if color == black and background == black {
-      blank
+  // Any other character is kept only if it can be seen, so no search can find hidden writing.
+  claim if code != cp437.full_block {
+    if color != background and not cp437.is_blank(code) {
+      result.code == code and result.color == color and result.background == background
     } else {
-      Cell { code, color, background: color }
+      result.code == cp437.space and result.is_all(background)
     }
-  } else if cp437.is_blank(code) or color == background {
-    Cell { code: cp437.space, color: background, background }
-  } else {
-    Cell { code, color, background }
   }
+
+  if color == black and background == black { return blank }
+  if code == cp437.full_block { return Cell { code, color, background: color } }
+  if cp437.is_blank(code) or color == background {
+    return Cell { code: cp437.space, color: background, background }
+  }
+
+  Cell { code, color, background }
 }
+
+spec fn Cell.is_all(self, color: Color) -> Bool { @color == color and @background == color }
 
 pub fn Cell.glyph(self) -> Char {
   claim not result.is_unsafe_to_print()
