@@ -60,7 +60,7 @@ pub fn draw(bytes: [u8], mode: Mode = Mode {}) -> Pages {
       canvas.apply(token.command)
     }
 
-    if canvas.rows.size > grid.max_lines { fail TooLarge {} }
+    if canvas.rows.size > grid.max_used_rows { fail TooLarge {} }
     (at, is_just_cleared) = (token.end, is_clear)
   }
 
@@ -142,7 +142,7 @@ fn Canvas.apply(edit self, command: Command) {
 
 // The cursor stops at the edges.
 fn Canvas.move_to(edit self, column: Int, row: Int) {
-  @cursor = Cursor { column: column.clamp(0, @columns - 1), row: row.clamp(0, grid.max_row) }
+  @cursor = Cursor { column: column.clamp(0, @columns - 1), row: row.clamp(0, grid.last_row) }
 }
 
 // Unlike later terminals, ANSI.SYS wraps as soon as the last column is filled.
@@ -243,7 +243,7 @@ fn Canvas.erase_screen(edit self, extent: Extent) {
 
     @paint_rows(0, row)
   } else {
-    if row < grid.max_row { _ = @rows.split_off(row + 1) }
+    if row < grid.last_row { _ = @rows.split_off(row + 1) }
 
     @paint_rows(row + 1, screen_rows)
   }

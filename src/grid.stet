@@ -55,11 +55,13 @@ pub fn Cell.glyph(self) -> Char {
 // The PC's text modes kept their width in one byte.
 pub const max_width = 255
 
-// That's 400 screenfuls. A few bytes can paint a whole row, so a file's size is no limit.
-pub const max_lines = 10_000
+// The rows that one picture may write on or erase, which is 400 screenfuls. A few bytes can paint a
+// whole row, so a file's size is no limit.
+pub const max_used_rows = 10_000
 
-pub const max_row = (1 << 31) - 1
-pub type Row = Int where 0 <= it <= max_row
+// The cursor stops here. Rows that it only moves past aren't used.
+pub const last_row = (1 << 31) - 1
+pub type Row = Int where 0 <= it <= last_row
 
 // A row's cells, from its first column.
 pub data Line { row: Row, cells: List<Cell> }
@@ -101,7 +103,7 @@ pub proof fn equal_if_they_look_the_same(a: Grid, b: Grid) {
 }
 
 pub fn Grid.new(rows: SortedMap<Row, List<Cell>>) -> Grid {
-  proved require rows.is_valid() and rows.size <= max_lines
+  proved require rows.is_valid() and rows.size <= max_used_rows
   proved require every row: Row { (rows.get(row)?.size else 0) <= max_width }
   claim every row: Row {
     every column: Size {

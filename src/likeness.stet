@@ -54,7 +54,7 @@ fn text_checksum(drawn: Grid) -> u32 {
 
 // Patches may hang over the edges, so that a picture has the same ones wherever it's placed.
 fn add_patches(edit patches: List<Mark>, lower_row: Size, upper: [Cell], lower: [Cell]) {
-  require lower_row <= grid.max_row + 1
+  require lower_row <= grid.last_row + 1
   require upper.size <= grid.max_width and lower.size <= grid.max_width
 
   for column in 1 - patch_width..max(upper.size, lower.size) {

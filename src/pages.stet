@@ -5,7 +5,7 @@ import ./grid { Grid }
 
 // A file with more pages than this, or more rows in all of them, is an animation.
 const max_pages = 20
-const max_rows = 10_000
+const max_rows_in_all = 10_000
 
 // `count` and `rows` take in every page, and `shown` has the ones that are kept, in order.
 pub type Pages { pub readonly shown: List<Grid> = [], pub readonly count: Size = 0, rows: i128 = 0 }
@@ -18,7 +18,7 @@ pub fn Pages.is_animation(self) -> Bool {
   // This spells out README.md's limits, so that a change to the code's shows.
   claim result == (@count > 20 or @rows > 10_000)
 
-  @count > max_pages or @rows > max_rows
+  @count > max_pages or @rows > max_rows_in_all
 }
 
 pub fn Pages.add(edit self, take page: Grid) {
@@ -27,6 +27,6 @@ pub fn Pages.add(edit self, take page: Grid) {
 
   @count += 1
   @rows += page.lines.size
-  if @count > max_pages or @rows > max_rows { @shown.clear() }
+  if @count > max_pages or @rows > max_rows_in_all { @shown.clear() }
   @shown.push(page)
 }

@@ -6,8 +6,9 @@ import ./grid { Grid }
 import ./origin { Origin }
 import ./plain_text
 
-// A few bytes can move the cursor down by millions of rows, and each would be a line.
-pub const max_rows = 10_000
+// This counts blank rows too. A few bytes can move the cursor down by millions of them, and each
+// would be a line.
+pub const max_height = 10_000
 
 // After `unsynced` the whole text is in the file, but a power cut could undo the save.
 pub type Outcome = saved | unsynced | too_tall | gallery_file | failed(FsError)
@@ -62,7 +63,7 @@ pub fn Saver.save(edit self, drawn: Grid, source: Origin) -> Report {
   claim never uses files except [Saver.write]
 
   name = plain_text.name(source)
-  if drawn.height() > max_rows { return Report { name, outcome: :too_tall } }
+  if drawn.height() > max_height { return Report { name, outcome: :too_tall } }
   outcome = @write(name, plain_text.of(drawn)) catch e { :failed(e.reason) }
   Report { name, outcome }
 }

@@ -86,7 +86,7 @@ fn save_message(report: Report) -> Text {
   match report.outcome {
     :saved => "Saved {name}"
     :unsynced => "Saved {name}, but the disk may not keep it"
-    :too_tall => "Not saved: the picture is more than {saving.max_rows.with_commas()} rows tall"
+    :too_tall => "Not saved: the picture is more than {saving.max_height.with_commas()} rows tall"
     :gallery_file => "Not saved: it would replace a file in the gallery's folder ({name})"
     :failed(reason) => "Not saved: {reason} ({name})"
   }
