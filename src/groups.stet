@@ -17,41 +17,40 @@ pub spec fn page_at(files: [DrawnFile], origin: Origin) -> Grid? {
   if origin.page == pages.count { pages.shown.last() } else { none }
 }
 
+data ShownPage { origin: Origin, grid: read Grid }
+
 // Returns the pages that are shown, in order of file and then of page.
-fn shown_pages(files: [DrawnFile]) -> List<Origin> {
-  claim every origin in result { page_at(files, origin) is not none }
-  claim every origin: Origin { page_at(files, origin) is none or result.has(origin) }
+fn shown_pages(files: [DrawnFile]) -> List<ShownPage> {
+  claim every page in result { page_at(files, page.origin) == page.grid }
+  claim every origin: Origin {
+    page_at(files, origin) is none or any page in result { page.origin == origin }
+  }
+
   claim result.size == files.sum(file => file.pages.shown.size)
 
-  var found = List<Origin>()
+  var found = List<ShownPage>()
   for file, drawn in files {
     pages = drawn.pages
-    for at in 0..pages.shown.size {
+    for at, grid in pages.shown {
       invariant every origin: Origin {
-        is_done = origin.file < file or (origin.file == file and position(origin) < at)
-        not is_done or page_at(files, origin) is none or found.has(origin)
+        is_done = origin.file < file
+          or (origin.file == file and origin.page <= pages.count - pages.shown.size + at)
+        not is_done or page_at(files, origin) is none or any page in found { page.origin == origin }
       }
 
-      found.push(Origin {
+      origin = Origin {
         file,
         name: drawn.name,
-        page: if pages.is_animation() { pages.count } else { at + 1 },
+        page: pages.number_at(at),
         page_count: pages.count,
         is_animation: pages.is_animation(),
-      })
+      }
+
+      found.push(ShownPage { origin, grid })
     }
   }
 
   found
-}
-
-// Returns where a page is among those that its file shows.
-fn position(origin: Origin) -> Int {
-  if origin.is_animation { 0 } else { origin.page - 1 }
-}
-
-fn grid_of(files: [DrawnFile], origin: Origin) -> Grid? {
-  files.get(origin.file)?.pages.shown.get(position(origin))
 }
 
 // A grid, and all the pages that draw it.
@@ -76,13 +75,10 @@ pub fn group(files: [DrawnFile]) -> List<Group> {
   claim result.sum(found => found.origins.size) == files.sum(file => file.pages.shown.size)
 
   all = shown_pages(files)
-  by_grid = all.group_by(origin => grid_of(files, origin))
+  by_grid = all.group_by(page => copy page.grid)
 
   // The groups' sizes add up to the number of pages.
-  proof sum_by_groups(all, origin => grid_of(files, origin), by_grid, _ => 1)
+  proof sum_by_groups(all, page => copy page.grid, by_grid, _ => 1)
   prove by_grid.entry_list().sum(entry => entry.value.size) == all.size
-  by_grid.map((grid, origins) => Group {
-    grid: grid else panic("a shown page has a grid"),
-    origins,
-  })
+  by_grid.map((grid, pages) => Group { grid, origins: pages.map(page => page.origin) })
 }

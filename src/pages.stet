@@ -3,9 +3,13 @@ must only panic explicitly
 
 import ./grid { Grid }
 
-// A file with more pages than this, or more rows in all of them, is an animation.
 const max_pages = 20
 const max_rows_in_all = 10_000
+
+// `rows` counts those with anything on them, in all of the pages.
+fn makes_an_animation(count: Size, rows: i128) -> Bool {
+  count > max_pages or rows > max_rows_in_all
+}
 
 // `count` and `rows` take in every page, and `shown` has the ones that are kept, in order.
 pub type Pages { pub readonly shown: List<Grid> = [], pub readonly count: Size = 0, rows: i128 = 0 }
@@ -18,7 +22,7 @@ pub fn Pages.is_animation(self) -> Bool {
   // This spells out README.md's limits, so that a change to the code's shows.
   claim result == (@count > 20 or @rows > 10_000)
 
-  @count > max_pages or @rows > max_rows_in_all
+  makes_an_animation(@count, @rows)
 }
 
 pub fn Pages.add(edit self, take page: Grid) {
@@ -27,6 +31,13 @@ pub fn Pages.add(edit self, take page: Grid) {
 
   @count += 1
   @rows += page.lines.size
-  if @count > max_pages or @rows > max_rows_in_all { @shown.clear() }
+  if makes_an_animation(@count, @rows) { @shown.clear() }
   @shown.push(page)
+}
+
+// Returns the number in its file of the page at this position in `shown`.
+pub fn Pages.number_at(self, at: Size) -> Size {
+  require at < @shown.size
+
+  if @is_animation() { @count } else { at + 1 }
 }

@@ -45,5 +45,5 @@ fn line(drawn: Grid, row: Row) -> Text {
 
 pub fn name(source: Origin) -> Text {
   stem = source.file_name().cut_last('.').0
-  if source.page_count > 1 { "{stem}-p{source.page}.txt" } else { "{stem}.txt" }
+  "{stem}{source.saved_label()}.txt"
 }
