@@ -1,3 +1,4 @@
+import ./canvas { Columns }
 import ./screens { last_page }
 
 // Returns the characters of every row of the last page, including the blank ones.

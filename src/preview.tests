@@ -1,3 +1,4 @@
+import ./canvas { Mode }
 import ./drawing
 import ./screens { last_page }
 
@@ -40,7 +41,7 @@ test "a blank picture is black" {
 
 test "every width has a preview" {
   columns = each(1..=255)
-  drawn = last_page(drawing.draw("\x1b[41m\x1b[2J", drawing.Mode { columns }))
+  drawn = last_page(drawing.draw("\x1b[41m\x1b[2J", Mode { columns }))
   expect of(drawn, :true_color).pixels[0][0] != dark
 }
 

@@ -2,8 +2,9 @@
 // says what kind of screen the picture was made for.
 must only panic explicitly
 
+import ./canvas { Columns, Mode }
 import ./cp437
-import ./drawing { Columns, Mode }
+import ./drawing
 import ./escapes
 import ./pages { Pages }
 
