@@ -124,7 +124,8 @@ fn Spot.corner_shape(self) -> u32? {
 // one way. Black ink doesn't count for a colored █, since it may only be the gap between two of
 // those. A colored █ does count for black ink.
 fn counts_in_shape(cell: Cell, middle: Cell) -> Bool {
-  if cell == black_ink { middle == black_ink } else { cell.code == middle.code }
+  if cell.code != middle.code { return false }
+  if cell == black_ink { middle == black_ink } else { true }
 }
 
 fn Spot.shape_by(self, is_same: fn(Cell) -> Bool) -> u32? {

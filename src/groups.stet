@@ -74,11 +74,39 @@ pub fn group(files: [DrawnFile]) -> List<Group> {
   // No page is listed twice.
   claim result.sum(found => found.origins.size) == files.sum(file => file.pages.shown.size)
 
-  all = shown_pages(files)
-  by_grid = all.group_by(page => copy page.grid)
+  origins_by_grid(shown_pages(files)).map((grid, origins) => Group { grid, origins })
+}
 
-  // The groups' sizes add up to the number of pages.
-  proof sum_by_groups(all, page => copy page.grid, by_grid, _ => 1)
-  prove by_grid.entry_list().sum(entry => entry.value.size) == all.size
-  by_grid.map((grid, pages) => Group { grid, origins: pages.map(page => page.origin) })
+// `group_by` would copy every page's grid and name.
+fn origins_by_grid(take all: List<ShownPage>) -> Map<Grid, List<Origin>> {
+  claim every page in old all {
+    result.get(page.grid) is some(origins) and origins.has(page.origin)
+  }
+
+  claim every grid, origins in result {
+    origins.size > 0 and every origin in origins {
+      any page in old all { page.origin == origin and page.grid == grid }
+    }
+  }
+
+  claim result.entry_list().sum(entry => entry.value.size) == old all.size
+
+  var by_grid = Map<Grid, List<Origin>>()
+  for at, page in take all {
+    invariant every done in (old all)[..at] {
+      by_grid.get(done.grid) is some(origins) and origins.has(done.origin)
+    }
+
+    invariant every grid, origins in by_grid {
+      origins.size > 0 and every origin in origins {
+        any done in old all { done.origin == origin and done.grid == grid }
+      }
+    }
+
+    invariant by_grid.entry_list().sum(entry => entry.value.size) == at
+
+    by_grid.get_or_insert(page.grid, []).push(take page.origin)
+  }
+
+  by_grid
 }
