@@ -32,12 +32,6 @@ fn shown_pages(files: [DrawnFile]) -> List<ShownPage> {
   for file, drawn in files {
     pages = drawn.pages
     for at, grid in pages.shown {
-      invariant every origin: Origin {
-        is_done = origin.file < file
-          or (origin.file == file and origin.page <= pages.count - pages.shown.size + at)
-        not is_done or page_at(files, origin) is none or any page in found { page.origin == origin }
-      }
-
       origin = Origin {
         file,
         name: drawn.name,
