@@ -91,7 +91,8 @@ pub fn Canvas.differs_from_last_clear(self) -> Bool {
   false
 }
 
-pub fn Canvas.is_cleared_by(self, command: Command) -> Bool {
+// This is asked of every command, and a call would slow all drawing.
+pub inline fn Canvas.is_cleared_by(self, command: Command) -> Bool {
   command is :erase_screen(:whole)
     or (command is :erase_screen(:from_cursor) and @cursor == Cursor { column: 0, row: 0 })
 }

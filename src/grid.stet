@@ -34,13 +34,17 @@ pub fn Cell.new(code: u8, color: Color, background: Color) -> Cell {
     }
   }
 
-  if color == black and background == black { return blank }
-  if code == cp437.full_block { return Cell { code, color, background: color } }
-  if cp437.is_blank(code) or color == background {
-    return Cell { code: cp437.space, color: background, background }
+  if code == cp437.full_block {
+    if color == black and background == black {
+      blank
+    } else {
+      Cell { code, color, background: color }
+    }
+  } else if cp437.is_blank(code) or color == background {
+    Cell { code: cp437.space, color: background, background }
+  } else {
+    Cell { code, color, background }
   }
-
-  Cell { code, color, background }
 }
 
 spec fn Cell.is_all(self, color: Color) -> Bool { @color == color and @background == color }
