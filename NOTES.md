@@ -25,105 +25,90 @@
 
 ## Other rules
 Files
-- Every regular file in the folder and below it is a screen, unless its name begins with a dot.
-- A link, a device, a file of over 1,000,000 bytes, or a file or subfolder that can't be read is
-  left out. It's counted on the overview and named on standard error. The exit code is still 0.
-- So is a file that writes on or erases more than 10,000 rows. Rows that it only moves past don't
-  count, and clearing the screen starts the count again.
-- No limit covers the folder as a whole, so a screen is never left out because of its neighbors.
+- Every regular file in the folder and below it is a screen, unless its name or its subfolder's
+  begins with a dot.
+- A link, a pipe, a device, or a file or subfolder that can't be read is left out, and reported as a
+  file over the limits is. The exit code is still 0.
 - The folder is read once, at the start. Pictures are in order of their first files' paths, and then
-  of page.
-- A picture ends at Ctrl-Z or at its SAUCE record. The record's credits aren't shown or searched.
-- A screen is 80 columns wide, unless its SAUCE record gives a width from 1 to 255.
+  of page. Case only breaks a tie, with the capital first.
+- A picture ends at Ctrl-Z or at its SAUCE record, whose credits aren't shown or searched. It's 80
+  columns wide, unless that record gives a width from 1 to 255.
 - A file that's valid UTF-8 is read as such if it has a byte-order mark, or one of the PC's
-  characters beyond ASCII. Characters that a PC couldn't print become `?`.
+  characters beyond ASCII.
 
 Drawing
-- Codes mean what they did in DOS's ANSI.SYS and code page 437, on a canvas that never scrolls. A
-  board's own macros, such as `@X1F` or `|07`, are shown as text.
-- The known codes are ESC [ with A to H, f, J, K, m, s or u, ESC 7 and 8, and modes 7 and 33.
+- Codes mean what they did in DOS's ANSI.SYS and code page 437, on a canvas that never scrolls. The
+  known ones are ESC [ with A to H, f, J, K, m, s or u, ESC 7 and 8, and modes 7 and 33. A board's
+  own macros, such as `@X1F` or `|07`, are shown as text.
 - ESC P, ESC ], ESC X, ESC ^ and ESC _ are skipped up to a bell that comes before any CR, LF or ESC,
   or else up to the next code if that's ESC \. Otherwise they end with their line, or at the next
-  code. A bell on a later line makes no difference.
+  code.
 - Filling the last column wraps at once, so a full row followed by CR LF leaves a blank row.
-- LF alone starts a new line, a form feed clears the screen, and a bell is silent. Control bytes
-  with no job, such as ♥, are drawn.
+- LF alone starts a new line, a tab goes no further than the last column, and a bell is silent.
+  Control bytes with no job, such as ♥, are drawn.
 - Rows are counted from the top of the whole picture. A number in a code counts as 65,535 at most,
   and the cursor stops at row 2,147,483,648.
 - Erasing leaves the current background. Erasing the screen paints only its first 25 rows with it.
-- A black █ that's drawn on any other background is a character, so it's saved, found and told from
-  a space. One on black is nothing, and so is any that's concealed. A █ of another color is kept
-  even where it blends in.
+- A █ is a character even where it blends in, so it's saved, found and told from a space. It's
+  nothing only if it's concealed, or black on black.
 - Nothing blinks. Blinking is a bright background if the file asks for iCE colors, and is otherwise
   ignored. Codes for 256 or more colors are skipped.
 
 Pages
-- A clear is ESC [2J, a form feed, or ESC [J with the cursor at the top left. Colors and modes carry
-  on across it.
-- A page is the grid just before a clear, or at the end of the picture. It counts only if it differs
-  from what the previous clear left, or from a blank grid if there was none.
-- A file with no page is shown as it ends, which is blank or one color, and has no label.
-- A file with more than 20 pages, or more than 10,000 rows with anything on them in all its pages,
-  is an animation. Only its last page is shown, searched and compared. A row that a clear painted
-  has something on it.
-- A file's name matches all its pages. Labels such as "p2" aren't searched.
+- Colors and modes carry on across a clear, and a row that it paints counts toward an animation.
+- A file with no page is shown as it ends, which is blank or one color.
+- Only a file with several pages has labels such as "p2", and they aren't searched.
 - The overview's count of files, and a "+1", count each file once.
-- A tile goes by its first file and page. An open picture, and the list of its reworkings, go by the
-  file and page that I came by. A long name is cut short before its label is, except under `f`,
-  where it wraps.
-- So if an earlier file also draws an animation's last page, only `f` tells of the animation.
-- `n` and `p` start at the page's top left, ignore the filter and do nothing at either end. They
-  aren't offered for an animation. One Esc goes back, however many pages were turned.
+- A tile goes by its first file and page, so if an earlier file also draws an animation's last page,
+  only `f` tells of the animation. An open picture, and the list of its reworkings, go by the file
+  and page that I came by.
+
+Keys and titles
+- `n`, `p` and `r` ignore the filter.
+- `n` and `p` do nothing at either end, and aren't offered for an animation. One Esc goes back,
+  however many pages were turned.
 - The list of files starts at its first line. Enter closes it, so Esc from the page that it opens
   goes back to where I pressed `f`.
+- A long name is cut short before its label is, except under `f`, where it wraps. A title that has
+  no room for "row 80 of 100, column 1 of 8" says "row 80, column 1".
 
 Saving
-- `s` saves the whole open page, as UTF-8 with an LF after each row. Spaces at the end of a line are
-  dropped, colored or not, and so are empty lines at the end.
-- The name is the title's file, without its subfolders and with ".txt" from its last dot on. A file
-  with several pages, or an animation, adds the page's number, with no commas: "film-p1000.txt".
-- A picture of more than 10,000 rows, as its title counts them, isn't saved, even if the last of
-  them have only colored spaces.
-- The file goes in the folder that I started from, and replaces a file of that name, whose
-  permissions it keeps. It doesn't replace a folder, a link, a device or a write-protected file.
-- Within the folder of screens, a save can add a file, which is a screen at the next start. There it
-  replaces only a file that this visit saved, and that hasn't changed since.
-- If I started within that folder, that holds for the whole visit, whatever is renamed, moved or
-  pointed elsewhere. If my starting folder is moved in later, it holds only while the path that I
-  gave still leads to the screens. Other saves work after any such change.
+- Each saved row ends in LF. Colored spaces are dropped as others are, though a row of them counts
+  toward the limit of 10,000, which goes by the rows in the title.
+- The name has ".txt" from its last dot on. An animation's has its page's number too, with no
+  commas: "film-p1000.txt".
+- A file that's replaced keeps its permissions.
 - If the gallery can't tell where I started, it still opens, but replaces only its own saves.
-- "Saved" or "Not saved:" stays until the next key, which also does its usual job. The mouse and a
-  resize leave it there. It covers all the lines that list the keys, so the picture doesn't move.
+- The key that takes "Saved" or "Not saved:" away also does its usual job. The mouse and a resize
+  leave the message there. It covers all the lines that list the keys, so the picture doesn't move.
 - If the disk fails just after the file is in place, the line is "Saved a.txt, but the disk may not
   keep it".
 - A save that's killed leaves the old file or the new one, and perhaps a hidden ".saving-….txt".
 
-Comparing and showing
-- Grids are identical if their cells' characters, colors and positions are. What can't be seen
-  doesn't count, such as hidden writing or trailing blanks. A full block and a colored space differ.
+Searching and comparing
+- Grids are identical if their cells' characters, colors and positions are. Hidden writing, colors
+  that can't be seen and trailing blanks don't count.
 - A filter's word can be part of a longer one, but can't span a gap or two rows. Lettering that's
   built from blocks isn't read. A file's name includes its subfolders.
-- Likeness is the share of two whole screens' small patches of characters that they have in common,
-  in parts that moved together. A part needs 16 patches, which a word of three letters has, or else
-  all of the smaller screen's.
-- So "Closed" isn't listed for "Closed for repairs". Nor is a logo of fewer than 24 corners that's
-  redrawn as black gaps, unless it keeps its words.
+- Likeness counts only the patches in parts that moved together. A part needs 16 patches, which a
+  word of three letters has, or else all of the smaller screen's.
 - Colors and position are ignored, so a recolored copy is "100% alike". But in an area of only █ or
   only spaces, the colors make the shapes. So a copy that has new stripes in a slab, or is put on a
-  colored screen, shows less: about 98% for a page of text, and 53% for one letter.
+  colored screen, shows less: about 98% for a screenful of text, and 53% for one letter.
 - A copy with new words is 99% at most, even if they only repeat the old ones. One that's listed for
   its artwork can have any figure, down to "<1% alike".
-- Reworkings come from the whole gallery, whatever the filter.
-- Artwork is the characters from ░ to ▀ (0xB0 to 0xDF), and not letters, ■ or colored spaces.
+- Artwork is the characters from ░ to ▀ (0xB0 to 0xDF), and not ■ or colored spaces.
 - A black gap counts as a black █ in artwork if it has a colored background on both sides, or runs
-  from the left edge to one. Unlike a █, it adds nothing to the "% alike". Where just part of a logo
-  turns black, in either way, the other parts lose their corners near it.
+  from the left edge to one. Unlike a █, it adds nothing to the "% alike", so a logo of fewer than
+  24 corners that's redrawn as gaps isn't listed unless it keeps its words. Where just part of a
+  logo turns black, in either way, the other parts lose their corners near it.
 - A corner is a character where a stroke ends or turns. A loose speck or dash has none, and nor does
   the end of a row of eight ─ or ═. Inside an area of one character, the colors make the corners.
 - A corner is still in place if it has moved with the others, and its character is laid out as
   before for 12 columns on each side and a row above and below. So a logo loses corners where new
   artwork of that character comes so near. Only a screen's first 16 corners of each shape count.
-- A title that has no room for "row 80 of 100, column 1 of 8" says "row 80, column 1".
+
+Previews and colors
 - A preview shows about one screenful, from the first row that has anything on it.
 - On a terminal with 16 colors, brown is that terminal's own dark yellow (codes 33 and 43), in the
   open picture and in the previews. A preview blends neighboring colors, so where red and brown are
