@@ -78,6 +78,7 @@ Saving
 - The name has ".txt" from its last dot on. An animation's has its page's number too, with no
   commas: "film-p1000.txt".
 - A file that's replaced keeps its permissions.
+- A save that's allowed still works after folders or links are renamed, moved or pointed elsewhere.
 - If the gallery can't tell where I started, it still opens, but replaces only its own saves.
 - The key that takes "Saved" or "Not saved:" away also does its usual job. The mouse and a resize
   leave the message there. It covers all the lines that list the keys, so the picture doesn't move.
