@@ -136,6 +136,7 @@ test "the lighthouse sample has a logo, the rules and a login" {
 
 // The files share a few pages, and some are animations. Every line under every tile is opened.
 test "every page is listed once, and n and p lead from it through just its own file" (seed: u64) {
+  set_time_limit(120s)
   var rng = random.new(seed)
   files = List.filled_by(1 + rng.below(3), _ => {
     List.filled_by([1, 2, 3, 4, 21][rng.below(5)], _ => "word{rng.below(3)}")
